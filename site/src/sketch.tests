@@ -1,5 +1,7 @@
 // Small bridges that tests lay out by hand.
+import ./game { Game, Step }
 import ./ice { Ice, Thickness }
+import ./walkers { Walker }
 import ./web { Place, Web, first_slab, place_count }
 
 // The slabs are numbered from 2, after the banks. Each path links its places in order.
@@ -16,4 +18,13 @@ pub fn ice_of(slabs: [Thickness], paths: [List<Place>]) -> Ice {
 
 pub fn first_slabs(ice: Ice, count: Size) -> List<Int> {
   List.filled_by(count, i => Int(ice.thickness[first_slab + i]))
+}
+
+pub fn played(ice: Ice, steps: [(Walker, Place)]) -> Game {
+  var game = Game(ice)
+  for (walker, to) in steps {
+    if not game.play(Step { walker, to }) { panic("a step was refused") }
+  }
+
+  game
 }
