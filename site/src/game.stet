@@ -80,6 +80,20 @@ pub fn Game.allows(self, step: Step) -> Bool {
     and @turn() == step.walker.side
 }
 
+// Every step that can be taken now.
+pub fn Game.steps(self) -> List<Step> {
+  side = @turn() else return []
+  var steps = List<Step>()
+  for walker in side.party() {
+    if @status(walker) != :walking { continue }
+    for to in @ice.web.neighbors[@place(walker)] {
+      if @bears(to, walker.weight) { steps.push(Step { walker, to }) }
+    }
+  }
+
+  steps
+}
+
 // Takes a step, or returns false if the rules don't allow it.
 pub fn Game.play(edit self, step: Step) -> Bool {
   claim result == old @allows(step)

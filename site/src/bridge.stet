@@ -1,0 +1,94 @@
+// Builds a bridge from its number. Turned half way round it's the same bridge, so that both sides
+// face the same ice.
+import random { Rng }
+import ./game { Game }
+import ./ice { Ice, Thickness }
+import ./web { Place, Web, east_bank, first_slab, place_count, west_bank }
+
+// A bridge is columns of slabs, which alternate between two sizes.
+pub table Span | title: Str    | columns: Int | outer_rows: Int | inner_rows: Int {
+  narrows      | "The Narrows" | 5            | 3               | 2
+  sound        | "The Sound"   | 5            | 3               | 4
+  strait       | "The Strait"  | 7            | 4               | 3
+}
+
+pub type BridgeNumber = Int where 1 <= it <= 9999, "Give a number from 1 to 9999."
+
+// Columns count from the west. `offset` is the distance from the center line, in half rows.
+pub data Slab { key place: Place, column: Int, row: Int, offset: Int }
+
+// A name such as "C2".
+pub fn Slab.name(self) -> Text { "{"ABCDEFG"[@column..@column + 1]}{@row + 1}" }
+
+pub fn Span.rows(self, column: Int) -> Int {
+  if column % 2 == 0 { @outer_rows } else { @inner_rows }
+}
+
+pub fn Span.slabs(self) -> List<Slab> {
+  var slabs = List<Slab>()
+  for column in 0..@columns {
+    rows = @rows(column)
+    for row in 0..rows {
+      slabs.push(Slab { place: first_slab + slabs.size, column, row, offset: 2 * row + 1 - rows })
+    }
+  }
+
+  slabs
+}
+
+// Draws bridges until it has one that the heaviest walker could cross.
+pub fn build(span: Span, number: BridgeNumber) -> Ice {
+  var rng = random.new(number)
+  loop {
+    ice = Ice { web: Frozen.of(weave(span, edit rng)), thickness: freeze(span, edit rng) }
+    if Game(ice).status(:west_hauler) == :walking { return ice }
+  }
+}
+
+fn opposite(slabs: [Slab], place: Place) -> Place { 2 * first_slab + slabs.size - 1 - place }
+
+fn weave(span: Span, edit rng: Rng) -> Web {
+  slabs = span.slabs()
+  var web = Web()
+  for a in slabs {
+    if a.column == 0 { web.link(west_bank, a.place) }
+    if a.column == span.columns - 1 { web.link(east_bank, a.place) }
+    for b in slabs {
+      is_ahead = b.column == a.column + 1 and (b.offset - a.offset).abs() == 1
+      is_beside = b.column == a.column and b.row == a.row + 1
+      if is_ahead or (is_beside and rng.chance(0.25)) {
+        web.link(a.place, b.place)
+        web.link(opposite(slabs, a.place), opposite(slabs, b.place))
+      }
+    }
+  }
+
+  web
+}
+
+// The six walkers weigh 12 together, so the middle column can never bear them all.
+table column_units(columns_from_middle: Int) -> Int {
+  0    => 9
+  1    => 11
+  else => 12
+}
+
+const thickest = 7
+
+fn freeze(span: Span, edit rng: Rng) -> [Thickness; place_count] {
+  slabs = span.slabs()
+  var thickness: [Thickness; place_count] = [0; place_count]
+  for slab in slabs { thickness[slab.place] = 1 }
+
+  middle = span.columns / 2
+  for column in 0..=middle {
+    places = slabs.filter(slab => slab.column == column).map(slab => slab.place)
+    while places.sum(place => Int(thickness[place])) < column_units(middle - column) {
+      place = places[rng.below(places.size)]
+      thickness[place] = min(thickness[place] + 1, thickest)
+      thickness[opposite(slabs, place)] = thickness[place]
+    }
+  }
+
+  thickness
+}
