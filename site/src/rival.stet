@@ -1,0 +1,69 @@
+// The page's player. It looks some steps ahead, and weighs what each line of play does for its own
+// safest routes against what it does to the other side's.
+import ./game { Game, Step }
+import ./outlook { prospects }
+import ./walkers { Side }
+
+// `spite` is how much the other side's loss counts, as a percentage of its own gain.
+pub table Skill | title: Str | depth: Int | spite: Int {
+  gentle        | "Gentle"   | 1          | 20
+  wily          | "Wily"     | 2          | 80
+  ruthless      | "Ruthless" | 4          | 100
+}
+
+const beyond_any_value = 100_000_000
+
+data Mind { side: Side, spite: Int }
+data Option { step: Step, after: Game, value: Int }
+
+// It's none only when the game is over.
+pub fn choose(game: Game, skill: Skill) -> Step? {
+  mind = Mind { side: try game.turn(), spite: skill.spite }
+  var best: Step? = none, best_value = -beyond_any_value
+  for option in mind.options(game) {
+    value = mind.foresee(option, skill.depth - 1, best_value, beyond_any_value)
+    if value > best_value {
+      best = option.step
+      best_value = value
+    }
+  }
+
+  best
+}
+
+fn Mind.weigh(self, game: Game) -> Int {
+  100 * prospects(game, @side) - @spite * prospects(game, @side.other())
+}
+
+// The steps that look best to the mover come first, which lets the search skip most of the rest.
+fn Mind.options(self, game: Game) -> List<Option> {
+  var options = List<Option>()
+  for step in game.steps() {
+    var after = game
+    if after.play(step) { options.push(Option { step, value: @weigh(after), after }) }
+  }
+
+  options.sort_by(option => if option.step.walker.side == @side {
+    -option.value
+  } else {
+    option.value
+  })
+
+  options
+}
+
+// This is an alpha-beta search. The mind is already sure of `floor`, and its opponent of `ceiling`.
+fn Mind.foresee(self, option: Option, depth: Int, floor: Int, ceiling: Int) -> Int {
+  if depth == 0 { return option.value }
+  replies = @options(option.after)
+  if replies.is_empty() { return option.value }
+
+  var low = floor, high = ceiling
+  for reply in replies {
+    value = @foresee(reply, depth - 1, low, high)
+    if reply.step.walker.side == @side { low = max(low, value) } else { high = min(high, value) }
+    if low >= high { break }
+  }
+
+  if replies[0].step.walker.side == @side { low } else { high }
+}

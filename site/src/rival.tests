@@ -1,0 +1,32 @@
+import ./bridge { BridgeNumber, Span, build }
+import ./sketch { ice_of, played }
+
+fn match_up(span: Span, number: BridgeNumber, west: Skill, east: Skill) -> Game {
+  var game = Game(build(span, number))
+  while choose(game, if game.turn() == Side.west { west } else { east }) is some(step) {
+    if not game.play(step) { panic("the page chose a step that isn't allowed") }
+  }
+
+  game
+}
+
+test "the page plays by the rules until the game is over" (span: Span, number: BridgeNumber) {
+  expect match_up(span, number, :gentle, :gentle).turn() is none
+}
+
+test "with room for only one walker, it sends the heaviest" (skill: Skill) {
+  expect choose(Game(ice_of([3], [[0, 2, 1]])), skill) == Step { walker: :west_hauler, to: 2 }
+}
+
+test "it takes the slab that the other side's Hauler needs" {
+  // The west's Hauler is on 2, and only 4 can bear it to the east bank.
+  game =
+    played(ice_of([3, 3, 3, 2, 2], [[0, 2, 3, 4, 1], [0, 5, 6, 1], [4, 5]]), [(:west_hauler, 2)])
+  expect choose(game, :wily)?.to == 4
+}
+
+test "a higher skill wins more often, even when it moves second" {
+  (lower, higher) = each((Skill.gentle, Skill.wily), (Skill.wily, Skill.ruthless))
+  winners = List.filled_by(20, i => match_up(:narrows, i + 1, lower, higher).leader())
+  expect winners.count(side => side == Side.east) > winners.count(side => side == Side.west)
+}
