@@ -47,33 +47,49 @@ pub fn build(span: Span, number: BridgeNumber) -> Ice {
 
 fn opposite(slabs: [Slab], place: Place) -> Place { 2 * first_slab + slabs.size - 1 - place }
 
+// Every slab gets a link to each column beside it, and a few get more. A sparse web is one that
+// can be cut.
 fn weave(span: Span, edit rng: Rng) -> Web {
   slabs = span.slabs()
   var web = Web()
-  for a in slabs {
-    if a.column == 0 { web.link(west_bank, a.place) }
-    if a.column == span.columns - 1 { web.link(east_bank, a.place) }
-    for b in slabs {
-      is_ahead = b.column == a.column + 1 and (b.offset - a.offset).abs() == 1
-      is_beside = b.column == a.column and b.row == a.row + 1
-      if is_ahead or (is_beside and rng.chance(0.25)) {
-        web.link(a.place, b.place)
-        web.link(opposite(slabs, a.place), opposite(slabs, b.place))
-      }
+  for slab in slabs[..slabs.size / 2 + 1] {
+    if slab.column == 0 {
+      web.link(west_bank, slab.place)
+      web.link(east_bank, opposite(slabs, slab.place))
+    }
+
+    for other in pick_neighbors(slabs, slab, edit rng) {
+      web.link(slab.place, other.place)
+      web.link(opposite(slabs, slab.place), opposite(slabs, other.place))
     }
   }
 
   web
 }
 
-// The six walkers weigh 12 together, so the middle column can never bear them all.
-table column_units(columns_from_middle: Int) -> Int {
-  0    => 9
-  1    => 11
-  else => 12
+fn pick_neighbors(slabs: [Slab], slab: Slab, edit rng: Rng) -> List<Slab> {
+  var picked = List<Slab>()
+  for column in [slab.column - 1, slab.column + 1] {
+    near = slabs.filter(other => other.column == column and (other.offset - slab.offset).abs() == 1)
+    count = if rng.chance(0.15) { 2 } else { 1 }
+    picked.append(rng.sample(near, count))
+  }
+
+  if rng.chance(0.3) {
+    picked.append(slabs.filter(other => other.column == slab.column and other.row == slab.row + 1))
+  }
+
+  picked
 }
 
-const thickest = 7
+// The six walkers weigh 12 together, so the middle column can never bear them all.
+table column_units(columns_from_middle: Int) -> Int {
+  0    => 11
+  1    => 12
+  else => 13
+}
+
+const thickest = 8
 
 fn freeze(span: Span, edit rng: Rng) -> [Thickness; place_count] {
   slabs = span.slabs()
