@@ -82,9 +82,10 @@ fn pick_neighbors(slabs: [Slab], slab: Slab, edit rng: Rng) -> List<Slab> {
   picked
 }
 
-// The six walkers weigh 12 together, so the middle column can never bear them all.
+// The six walkers weigh 12 together, so the middle column can never bear them all. It may get
+// one unit more than this, since its slabs thicken in pairs.
 table column_units(columns_from_middle: Int) -> Int {
-  0    => 11
+  0    => 10
   1    => 12
   else => 13
 }

@@ -7,8 +7,8 @@ import ./walkers { Side }
 // `spite` is how much the other side's loss counts, as a percentage of its own gain.
 pub table Skill | title: Str | depth: Int | spite: Int {
   gentle        | "Gentle"   | 1          | 20
-  wily          | "Wily"     | 2          | 80
-  ruthless      | "Ruthless" | 4          | 100
+  wily          | "Wily"     | 3          | 80
+  ruthless      | "Ruthless" | 5          | 100
 }
 
 const beyond_any_value = 100_000_000
