@@ -1,0 +1,96 @@
+// The sentences that the page says. The person leads the west, and the page leads the east.
+import ./bridge { Span }
+import ./game { Game, Step }
+import ./outcome { Outcome }
+import ./outlook { safest_route }
+import ./walkers { Walker }
+import ./web { Place, east_bank, first_slab, is_bank, west_bank }
+
+pub fn place_name(span: Span, place: Place) -> Text {
+  if place == west_bank { return "the west bank" }
+  if place == east_bank { return "the east bank" }
+  span.slabs()[place - first_slab].name()
+}
+
+fn who(walker: Walker) -> Text {
+  if walker.side == :west { "Your {walker.title}" } else { "The page's {walker.title}" }
+}
+
+pub fn whereabouts(span: Span, game: Game, walker: Walker) -> Text {
+  place = game.place(walker)
+  match game.status(walker) {
+    :delivered => "across"
+    :stranded => "stranded"
+    :walking => if is_bank(place) { "at home" } else { "on {place_name(span, place)}" }
+  }
+}
+
+// This is in the present tense, which suits both a preview and the log.
+pub fn describe(span: Span, outcome: Outcome) -> Text {
+  var sentences: List<Text> = [describe_step(span, outcome.step)]
+  if outcome.remains() is some(units) {
+    left = place_name(span, outcome.left())
+    sentences.push(if units == 0 { "{left} melts away." } else { "{left} thins to {units}." })
+  }
+
+  if not outcome.drifted.is_empty() {
+    names = outcome.drifted.map(slab => place_name(span, slab))
+    sentences.push("{listed(names)} {if names.size == 1 { "drifts" } else { "drift" }} off.")
+  }
+
+  for walker in outcome.rescued { sentences.push("{who(walker)} goes home by boat.") }
+  for walker in outcome.stranded { sentences.push("{who(walker)} is stranded.") }
+  for walker in outcome.step.walker.side.other().party() {
+    if is_diverted(outcome, walker) { sentences.push("{who(walker)} must find another way.") }
+  }
+
+  sentences.join(" ")
+}
+
+fn describe_step(span: Span, step: Step) -> Text {
+  walker = step.walker
+  if step.to == walker.side.goal {
+    return "{who(walker)} gets across, and delivers {walker.weight}."
+  }
+
+  "{who(walker)} steps to {place_name(span, step.to)}."
+}
+
+// Whether the step spoiled the walker's safest route, but left it another.
+fn is_diverted(outcome: Outcome, walker: Walker) -> Bool {
+  route = safest_route(outcome.before, walker) else return false
+  outcome.after.status(walker) == :walking
+    and route.places.any(place => not outcome.after.bears(place, walker.weight))
+}
+
+fn listed(names: [Text]) -> Text {
+  if names.size == 1 { return names[0] }
+  "{names[..names.size - 1].join(", ")} and {names[names.size - 1]}"
+}
+
+// Why a walker who's free to move can't take this step.
+pub fn refusal(span: Span, game: Game, step: Step) -> Text {
+  (walker, name) = (step.walker, place_name(span, step.to))
+  if step.to == game.place(walker) { return "{who(walker)} is already on {name}." }
+  if not game.ice.solid()[step.to] { return "{name} is open water now." }
+  if not game.ice.web.joins(game.place(walker), step.to) {
+    return "{who(walker)} can't reach {name} in one step."
+  }
+
+  "{name} has {game.spare(step.to)} to spare, and your {walker.title} weighs {walker.weight}."
+}
+
+// Why a walker can't be chosen.
+pub fn why_idle(game: Game, walker: Walker) -> Text {
+  if game.is_delivered(walker) { return "{who(walker)} is already across." }
+  "{who(walker)} is stranded: no route to the far bank can bear {walker.weight}."
+}
+
+pub fn verdict(game: Game) -> Text {
+  (yours, theirs) = (game.score(:west), game.score(:east))
+  match game.leader() {
+    some(:west) => "You win, {yours} to {theirs}"
+    some(:east) => "The page wins, {theirs} to {yours}"
+    none => "A tie, {yours} all"
+  }
+}
