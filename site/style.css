@@ -4,9 +4,9 @@
 
 :root {
   color-scheme: dark;
-  --background: #060d1c;
-  --card: #0e1c33;
-  --popover: #0e1c33;
+  --background: light-dark(white, #060d1c);
+  --card: light-dark(white, #0e1c33);
+  --popover: light-dark(white, #0e1c33);
   --border: #22385a;
   --west: #ff9d42;
   --east: #b592ff;
@@ -26,3 +26,71 @@ main {
 h1 { margin: 0; font-size: 1.6rem; color: #e6f6ff }
 
 canvas { display: block; width: 100%; border-radius: 14px }
+
+h2 { margin: 0; font-size: 1.1rem }
+p { margin: 0 }
+
+.west { --side: var(--west) }
+.east { --side: var(--east) }
+
+/* The parties, and whose turn it is. */
+
+.controls { display: grid; grid-template-columns: 19rem 1fr 19rem; gap: 12px }
+.controls > section, .notes > section { padding: 10px 14px; border-radius: 14px; background: var(--card) }
+
+.party header { display: flex; align-items: baseline; justify-content: space-between }
+.party h2 { color: var(--side) }
+.party header p { font-size: 0.8rem; color: #a5bad3 }
+.score { font-size: 1.5rem; color: var(--foreground) }
+
+.walkers { display: grid; grid-template-columns: repeat(3, 1fr); gap: 6px; margin-top: 4px }
+
+.walker {
+  display: grid;
+  justify-content: center;
+  justify-items: center;
+  gap: 0;
+  padding: 8px 2px 6px;
+  border: 1px solid var(--border);
+  border-radius: 10px;
+  line-height: 1.35;
+}
+
+.walker small { color: #a5bad3 }
+.walker[aria-pressed="true"] { border-color: var(--side); background: #ff9d4220 }
+.walker.stranded .weight { background: #7c8aa0 }
+.walker.stranded small { color: #ff8d96 }
+.walker.delivered small { color: #6dffbe }
+
+.weight {
+  width: 1.6rem;
+  border-radius: 50%;
+  background: var(--side);
+  color: #0a1428;
+  font-weight: 700;
+  line-height: 1.6rem;
+  text-align: center;
+}
+
+.turn { display: grid; grid-template-rows: auto 1fr auto; gap: 4px; outline: none; text-align: center }
+.prompt { min-height: 3lh; color: #c9dcf0 }
+.choices { display: flex; flex-wrap: wrap; justify-content: center; gap: 6px; min-height: 2rem }
+.choice { border-color: var(--west) }
+.choice.costly { border: 1px dashed #ff5d6c }
+
+/* The logbook and the rules. */
+
+.notes { display: grid; grid-template-columns: 1fr 1fr; gap: 12px; color: #c9dcf0 }
+.notes h2 { margin: 4px 0 8px }
+.logbook ol { max-height: 22rem; margin: 0; padding-left: 2.2rem; overflow-y: auto }
+.logbook li::marker { color: var(--side); font-weight: 700 }
+
+@media (max-width: 960px) {
+  .controls { grid-template-columns: 1fr 1fr }
+  .turn { grid-area: 1 / 1 / 2 / -1 }
+}
+
+@media (max-width: 700px) {
+  main { max-width: 480px }
+  .controls, .notes { grid-template-columns: 1fr }
+}

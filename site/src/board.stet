@@ -1,15 +1,13 @@
 // The canvas.
 import browser
-import ./bridge { build }
-import ./game { Game }
 import ./picture { Scene }
+import ./session
 import ./stage { Stage }
 
 const narrow_screen = "(max-width: 700px)"
 
 var is_upright = Window.matches_media(narrow_screen)
-live stage = Stage(:strait, @is_upright)
-var game = Game(build(:strait, 1))
+live stage = Stage(session.setup.span, @is_upright)
 
 task follow_window {
   loop {
@@ -27,7 +25,7 @@ fn animate(canvas: HTMLCanvasElement) {
     pen.set_transform(scale, 0, 0, scale, 0, 0)
     picture.draw(
       pen,
-      Scene { stage: @stage, game: @game },
+      Scene { stage: @stage, game: session.game },
       if is_still { 0.0 } else { now / 1000.0 },
     )
   }

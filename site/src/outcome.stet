@@ -46,6 +46,11 @@ pub fn Outcome.remains(self) -> Int? {
   if is_bank(@left()) { none } else { @before.ice.thickness[@left()] - @step.walker.weight }
 }
 
+// Whether the step strands any of the mover's own party, or sets the mover adrift.
+pub fn Outcome.is_costly(self) -> Bool {
+  @rescued.has(@step.walker) or @stranded.any(walker => walker.side == @step.walker.side)
+}
+
 // Plays the steps in order, as far as the first that isn't allowed.
 pub fn replay(start: Game, steps: [Step]) -> List<Outcome> {
   var story = List<Outcome>()

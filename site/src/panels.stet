@@ -1,0 +1,97 @@
+// The controls and the log below the canvas. The whole game can be played from here.
+import ./outcome { Outcome }
+import ./session
+import ./walkers { Side, Walker }
+import ./words
+
+pub view Party(side: Side) {
+  live title = if side == :west { "Your party" } else { "The page's party" }
+
+  <section class="party {side.name}" aria-label={@title}>
+    <header>
+      <h2>{@title}</h2>
+      <p><strong class="score">"{session.game.score(side)}"</strong>" of 6 delivered"</p>
+    </header>
+    <div class="walkers">
+      for walker in side.party() {
+        status = session.game.status(walker)
+        if side == :west {
+          <button
+            class="plain walker {status.name}"
+            aria-pressed={walker == session.chosen and status == :walking}
+            on.click={session.choose(walker)}
+          >
+            <Badge walker={walker}/>
+          </button>
+        } else {
+          <div class="walker {status.name}"><Badge walker={walker}/></div>
+        }
+      }
+    </div>
+  </section>
+}
+
+view Badge(walker: Walker) {
+  <span class="weight">"{walker.weight}"</span>
+  <b>{walker.title}</b>
+  <small>{words.whereabouts(session.setup.span, session.game, walker)}</small>
+}
+
+fn prompt() -> Text {
+  if session.preview is some(outcome) {
+    return "If you go there: {words.describe(session.setup.span, outcome)}"
+  }
+
+  if not session.notice.is_empty() { return session.notice }
+  if session.story.last() is some(outcome) { return words.describe(session.setup.span, outcome) }
+  "Pick a walker, then a ringed slab. Leaving a slab melts it by the walker's weight, and there isn't enough ice for everyone."
+}
+
+fn heading() -> Text {
+  match session.turn {
+    some(:west) => "Your move"
+    some(:east) => "The page's move"
+    none => words.verdict(session.game)
+  }
+}
+
+pub view Turn() {
+  <section class="turn" tabindex="-1">
+    <h2>{heading()}</h2>
+    <p class="prompt" role="status">{prompt()}</p>
+    <div class="choices">
+      for choice in session.choices key choice.step.to { <Choice outcome={choice}/> }
+    </div>
+  </section>
+}
+
+view Choice(outcome: Outcome) {
+  <button
+    class="small choice"
+    class.costly={outcome.is_costly()}
+    on.click={session.step_to(outcome.step.to)}
+    on.pointerenter={session.aim_at(outcome.step.to)}
+    on.pointerleave={session.aim_at(none)}
+    on.focus={session.aim_at(outcome.step.to)}
+    on.blur={session.aim_at(none)}
+  >
+    "To {words.place_name(session.setup.span, outcome.step.to)}"
+  </button>
+}
+
+pub view Logbook() {
+  <section class="logbook">
+    <h2>"Logbook"</h2>
+    if session.story.is_empty() {
+      <p class="muted">"Nobody has set foot on the ice yet."</p>
+    } else {
+      <ol reversed tabindex="0" aria-label="Steps, latest first">
+        for i, outcome in reverse session.story key i {
+          <li class={outcome.step.walker.side.name}>
+            {words.describe(session.setup.span, outcome)}
+          </li>
+        }
+      </ol>
+    }
+  </section>
+}

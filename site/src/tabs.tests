@@ -1,0 +1,23 @@
+// Helpers for the page tests.
+import test_tabs { BrowserTab, css, open_blank_tab, wait }
+
+// Few frames are drawn, so that whole games are quick.
+pub fn open_page(width: Int = 1280) -> BrowserTab {
+  tab = open_blank_tab()
+  tab.resize(width, 900)
+  tab.set_frame_rate(1)
+  tab.visit("/")
+  tab
+}
+
+// Takes a step by its button, and waits for the page's reply.
+pub fn walk(tab: BrowserTab, place: Str) {
+  tab.click("To {place}")
+  tab.hover(css("h1"))
+  wait(2s)
+}
+
+pub fn pick(tab: BrowserTab, title: Str) { tab.click(css(".west .walker b", text: title)) }
+pub fn logbook(tab: BrowserTab) -> List<Text> { tab.texts(css(".logbook li")) }
+pub fn prompt(tab: BrowserTab) -> Text { tab.texts(css(".prompt")).join("") }
+pub fn heading(tab: BrowserTab) -> Text { tab.texts(css(".turn h2")).join("") }
