@@ -7,6 +7,9 @@
   --background: light-dark(white, #060d1c);
   --card: light-dark(white, #0e1c33);
   --popover: light-dark(white, #0e1c33);
+  --secondary: light-dark(white, #1b3050);
+  --muted: light-dark(white, #14253f);
+  --accent: light-dark(white, #1b3050);
   --border: #22385a;
   --west: #ff9d42;
   --east: #b592ff;
@@ -26,6 +29,7 @@ main {
 h1 { margin: 0; font-size: 1.6rem; color: #e6f6ff }
 
 canvas { display: block; width: 100%; border-radius: 14px }
+.pointing { cursor: pointer }
 
 h2 { margin: 0; font-size: 1.1rem }
 p { margin: 0 }
@@ -75,7 +79,7 @@ p { margin: 0 }
 .turn { display: grid; grid-template-rows: auto 1fr auto; gap: 4px; outline: none; text-align: center }
 .prompt { min-height: 3lh; color: #c9dcf0 }
 .choices { display: flex; flex-wrap: wrap; justify-content: center; gap: 6px; min-height: 2rem }
-.choice { border-color: var(--west) }
+.choice { border: 1px solid var(--west) }
 .choice.costly { border: 1px dashed #ff5d6c }
 
 /* The logbook and the rules. */

@@ -1,8 +1,10 @@
-// The canvas.
+// The canvas, and what pointing at it does.
 import browser
 import ./picture { Scene }
 import ./session
-import ./stage { Stage }
+import ./spots { Target, target_at }
+import ./stage { Point, Stage }
+import ./words
 
 const narrow_screen = "(max-width: 700px)"
 
@@ -23,11 +25,14 @@ fn animate(canvas: HTMLCanvasElement) {
     now = await Window.next_frame()
     scale = fit(canvas)
     pen.set_transform(scale, 0, 0, scale, 0, 0)
-    picture.draw(
-      pen,
-      Scene { stage: @stage, game: session.game },
-      if is_still { 0.0 } else { now / 1000.0 },
-    )
+    scene = Scene {
+      stage: @stage,
+      game: session.game,
+      choices: session.choices,
+      preview: session.preview,
+    }
+
+    picture.draw(pen, scene, if is_still { 0.0 } else { now / 1000.0 })
   }
 }
 
@@ -44,11 +49,41 @@ fn fit(canvas: HTMLCanvasElement) -> F64 {
   scale
 }
 
+fn target_of(event: PointerEvent) -> Target? {
+  scale = @stage.width() / event.width
+  target_at(@stage, session.game, Point(event.x * scale, event.y * scale))
+}
+
+fn pick_or_step(event: PointerEvent) {
+  match target_of(event) {
+    some(:walker(walker)) => session.choose(walker)
+    some(:place(place)) => session.step_to(place)
+    none => {}
+  }
+}
+
 pub view Board() {
-  <canvas
-    role="img"
-    aria-label="The ice bridge"
-    style.aspect-ratio="{@stage.width()} / {@stage.height()}"
-    on.mount={await animate(element)}
-  ></canvas>
+  var is_on_walker = false
+
+  fn hover(event: PointerEvent) {
+    target = target_of(event)
+    @is_on_walker = target is some(:walker(_))
+    session.aim_at(if target is some(:place(place)) { place } else { none })
+  }
+
+  // The buttons below the canvas do all of this for the keyboard.
+  <div
+    role="presentation"
+    class.pointing={@is_on_walker or session.preview is not none}
+    on.click={pick_or_step(event)}
+    on.pointermove={hover(event)}
+    on.pointerleave={session.aim_at(none)}
+  >
+    <canvas
+      role="img"
+      aria-label="The ice bridge. {words.survey(session.setup.span, session.game)}"
+      style.aspect-ratio="{@stage.width()} / {@stage.height()}"
+      on.mount={await animate(element)}
+    ></canvas>
+  </div>
 }

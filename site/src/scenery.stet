@@ -111,7 +111,7 @@ pub fn draw_bank(pen: Pen, stage: Stage, side: Side, time: F64) {
   }
 
   camp = if stage.is_upright {
-    stage.ashore(side.home, 40.0, -222.0)
+    stage.ashore(side.home, 46.0, -214.0).plus(0.0, 26.0)
   } else {
     stage.ashore(side.home, 66.0, -190.0)
   }
@@ -122,7 +122,7 @@ pub fn draw_bank(pen: Pen, stage: Stage, side: Side, time: F64) {
 fn draw_camp(pen: Pen, color: Str, time: F64) {
   oval(pen, Point(0.0, 4.0), 40.0, 10.0, "#ffd98a50")
   rounded_box(pen, Point(0.0, -12.0), 44.0, 26.0, 2.0, "#3d3045")
-  polygon(pen, [Point(-29.0, -22.0), Point(0.0, -44.0), Point(29.0, -22.0)], "#f6fbff")
+  polygon(pen, [Point(-29.0, -22.0), Point(0.0, -44.0), Point(29.0, -22.0)], "#5b7ba6")
   rounded_box(pen, Point(-9.0, -12.0), 10.0, 9.0, 1.0, "#ffd98a")
   rounded_box(pen, Point(10.0, -8.0), 10.0, 17.0, 1.0, color)
   line(pen, [Point(0.0, -43.0), Point(0.0, -62.0)], 2.0, "#cfe3f3")

@@ -56,6 +56,12 @@ pub fn Stage.ashore(self, bank: Place, inland: F64, aside: F64) -> Point {
   @at(if bank == west_bank { from_edge } else { @length() - from_edge }, aside)
 }
 
+pub fn Stage.bank_at(self, point: Point) -> Place? {
+  along = if @is_upright { @height() - point.y } else { point.x }
+  reach = @bank_depth() + 12.0
+  if along < reach { west_bank } else if along > @length() - reach { east_bank } else { none }
+}
+
 pub fn Stage.slab(self, place: Place) -> Slab { @slabs[place - first_slab] }
 
 fn Stage.aside(self, place: Place) -> F64 {

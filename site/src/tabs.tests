@@ -17,6 +17,18 @@ pub fn walk(tab: BrowserTab, place: Str) {
   wait(2s)
 }
 
+// Points at the canvas, in the units of a stage that's `width` wide.
+pub fn point(tab: BrowserTab, x: F64, y: F64, width: F64 = 1200.0) {
+  scale = tab.bounding_box(css("canvas")).width / width
+  tab.point_at(css("canvas"), x * scale, y * scale)
+}
+
+pub fn press(tab: BrowserTab, x: F64, y: F64, width: F64 = 1200.0) {
+  point(tab, x, y, width: width)
+  tab.pointer_down()
+  tab.pointer_up()
+}
+
 pub fn pick(tab: BrowserTab, title: Str) { tab.click(css(".west .walker b", text: title)) }
 pub fn logbook(tab: BrowserTab) -> List<Text> { tab.texts(css(".logbook li")) }
 pub fn prompt(tab: BrowserTab) -> Text { tab.texts(css(".prompt")).join("") }

@@ -3,7 +3,7 @@ import ./bridge { Span }
 import ./game { Game, Step }
 import ./outcome { Outcome }
 import ./outlook { safest_route }
-import ./walkers { Walker }
+import ./walkers { Side, Walker }
 import ./web { Place, east_bank, first_slab, is_bank, west_bank }
 
 pub fn place_name(span: Span, place: Place) -> Text {
@@ -12,9 +12,11 @@ pub fn place_name(span: Span, place: Place) -> Text {
   span.slabs()[place - first_slab].name()
 }
 
-fn who(walker: Walker) -> Text {
-  if walker.side == :west { "Your {walker.title}" } else { "The page's {walker.title}" }
+fn whose(side: Side) -> Str {
+  if side == :west { "Your" } else { "The page's" }
 }
+
+fn who(walker: Walker) -> Text { "{whose(walker.side)} {walker.title}" }
 
 pub fn whereabouts(span: Span, game: Game, walker: Walker) -> Text {
   place = game.place(walker)
@@ -38,13 +40,25 @@ pub fn describe(span: Span, outcome: Outcome) -> Text {
     sentences.push("{listed(names)} {if names.size == 1 { "drifts" } else { "drift" }} off.")
   }
 
-  for walker in outcome.rescued { sentences.push("{who(walker)} goes home by boat.") }
-  for walker in outcome.stranded { sentences.push("{who(walker)} is stranded.") }
-  for walker in outcome.step.walker.side.other().party() {
-    if is_diverted(outcome, walker) { sentences.push("{who(walker)} must find another way.") }
+  diverted = outcome.step.walker.side.other().party().filter(walker => is_diverted(outcome, walker))
+  sentences.append(say_of(outcome.rescued, "goes home by boat", "go home by boat"))
+  sentences.append(say_of(outcome.stranded, "is stranded", "are stranded"))
+  sentences.append(say_of(diverted, "must find another way", "must find other ways"))
+  sentences.join(" ")
+}
+
+// A sentence for each side that has any of these walkers.
+fn say_of(walkers: [Walker], of_one: Str, of_several: Str) -> List<Text> {
+  var sentences = List<Text>()
+  for side in Side.all {
+    titles = walkers.filter(walker => walker.side == side).map(walker => "{walker.title}")
+    if titles.is_empty() { continue }
+    sentences.push(
+      "{whose(side)} {listed(titles)} {if titles.size == 1 { of_one } else { of_several }}."
+    )
   }
 
-  sentences.join(" ")
+  sentences
 }
 
 fn describe_step(span: Span, step: Step) -> Text {
@@ -93,4 +107,10 @@ pub fn verdict(game: Game) -> Text {
     some(:east) => "The page wins, {theirs} to {yours}"
     none => "A tie, {yours} all"
   }
+}
+
+// The thickness of each slab that's left, for someone who can't see the canvas.
+pub fn survey(span: Span, game: Game) -> Text {
+  left = span.slabs().filter(slab => game.ice.thickness[slab.place] > 0)
+  left.map(slab => "{slab.name()} is {game.ice.thickness[slab.place]} thick.").join(" ")
 }

@@ -51,3 +51,8 @@ test "a replay stops at a step that isn't allowed" {
   (west, east) = (Step { walker: :west_scout, to: 2 }, Step { walker: :east_scout, to: 2 })
   expect replay(Game(ice_of([3], [[0, 2, 1]])), [west, west, east]).size == 1
 }
+
+test "several walkers share a sentence, one for each side" {
+  expect told(Game(ice_of([4], [[0, 2, 1]])), :west_hauler, 2)
+    == "Your Hauler steps to A1. Your Porter is stranded. The page's Porter and Hauler are stranded."
+}

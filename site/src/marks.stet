@@ -1,0 +1,91 @@
+// Draws the help that's laid over the ice: where the chosen walker can go, and what would follow.
+import browser
+import ./floes
+import ./game { Game }
+import ./outcome { Outcome }
+import ./outlook { safest_route }
+import ./pen { Pen, label, line, placed, polygon, rounded_box, stroke, trace_path }
+import ./scenery { shoreline, side_color }
+import ./spots { spot, stature }
+import ./stage { Point, Stage }
+import ./walkers { Walker }
+import ./web { is_bank, west_bank }
+
+const warning_color = "#ff5d6c"
+
+pub fn draw_route(pen: Pen, stage: Stage, game: Game, walker: Walker, time: F64) {
+  route = safest_route(game, walker) else return
+  pen.set_line_dash([0.1, 11.0])
+  pen.line_dash_offset = -14.0 * time
+  var from = game.place(walker)
+  for to in route.places {
+    line(pen, [stage.link_end(from, to), stage.link_end(to, from)], 6.0, "#d96a00")
+    from = to
+  }
+
+  pen.set_line_dash(List<F64>())
+}
+
+// A step that would cost the person a walker gets a broken red ring.
+pub fn draw_ring(pen: Pen, stage: Stage, choice: Outcome, is_aimed_at: Bool) {
+  to = choice.step.to
+  origin = if is_bank(to) { Point(0.0, 0.0) } else { stage.center(to) }
+  placed(pen, origin, 1.0, () => {
+    if is_bank(to) {
+      trace_path(pen, shoreline(stage, if to == west_bank { :west } else { :east })[1..])
+    } else {
+      trace_path(pen, floes.outline(stage.slab(to), stage.radius() + 3.0))
+      pen.close_path()
+    }
+
+    if choice.is_costly() { pen.set_line_dash([7.0, 9.0]) }
+    stroke(
+      pen,
+      if is_aimed_at { 6.5 } else { 4.0 },
+      if choice.is_costly() { warning_color } else { side_color(:west) },
+    )
+  })
+}
+
+pub fn draw_pointer(pen: Pen, stage: Stage, game: Game, walker: Walker, time: F64) {
+  tip = spot(stage, game, walker).plus(0.0, -50.0 * stature(walker) + 2.0 * (time * 4.0).sin())
+  polygon(pen, [tip, tip.plus(-8.0, -10.0), tip.plus(8.0, -10.0), tip], "#ffe066")
+  stroke(pen, 1.5, "#1b2540")
+}
+
+// Tags the slabs that a step would set adrift, and the walkers that it would strand.
+pub fn draw_forecast(pen: Pen, stage: Stage, outcome: Outcome) {
+  for slab in outcome.drifted {
+    draw_tag(pen, stage.center(slab).plus(0.0, 36.0), "will drift", "#ffe066")
+  }
+
+  for walker in outcome.stranded {
+    tag_walker(pen, stage, outcome.before, walker, "will strand", "#ffe066")
+  }
+}
+
+pub fn draw_stranded(pen: Pen, stage: Stage, game: Game) {
+  for walker in Walker.all {
+    if game.status(walker) == :stranded {
+      tag_walker(pen, stage, game, walker, "stranded", "#ffb3ba")
+    }
+  }
+}
+
+fn tag_walker(pen: Pen, stage: Stage, game: Game, walker: Walker, text: Str, color: Str) {
+  place = game.place(walker)
+
+  // Those who share a slab share a tag too, since there's no room for one each.
+  at = if is_bank(place) {
+    spot(stage, game, walker).plus(0.0, 2.0)
+  } else {
+    stage.center(place).plus(0.0, -62.0)
+  }
+
+  draw_tag(pen, at, text, color)
+}
+
+fn draw_tag(pen: Pen, center: Point, text: Str, color: Str) {
+  rounded_box(pen, center, 18.0 + 6.0 * F64(text.size), 16.0, 8.0, color)
+  label(pen, text, center.plus(0.0, 0.5), 11, "#131b33")
+}
