@@ -30,6 +30,7 @@ fn animate(canvas: HTMLCanvasElement) {
       game: session.game,
       choices: session.choices,
       preview: session.preview,
+      motion: session.current_motion(),
     }
 
     picture.draw(pen, scene, if is_still { 0.0 } else { now / 1000.0 })

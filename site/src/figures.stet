@@ -1,8 +1,8 @@
-// Draws a walker, with its feet at the origin.
+// Draws a walker with its feet at the origin, or the boat that it stands in.
 import browser
 import math { tau }
 import ./game { Status }
-import ./pen { Pen, label, line, oval, rounded_box, stroke }
+import ./pen { Pen, label, line, oval, polygon, rounded_box, stroke }
 import ./scenery { side_color }
 import ./spots { stature }
 import ./stage { Point }
@@ -58,4 +58,20 @@ fn draw_head(pen: Pen, hood: Str, facing: F64) {
   oval(pen, Point(facing * 2.0, -34.5), 7.5, 7.5, "#fff8ec")
   oval(pen, Point(facing * 2.5, -34.5), 5.0, 5.0, "#d9a07a")
   for eye in [1.0, 5.0] { oval(pen, Point(facing * eye, -35.0), 0.9, 1.1, "#131b33") }
+}
+
+pub fn draw_boat(pen: Pen, time: F64) {
+  pen.rotate(0.05 * (time * 4.0).sin())
+  oval(pen, Point(0.0, 13.0), 46.0, 6.0, "#d6f4ff60")
+  line(pen, [Point(27.0, -8.0), Point(27.0, -34.0)], 2.5, "#eef7fd")
+  oval(pen, Point(27.0, -36.0), 13.0, 13.0, "rgb(255 224 102 / {0.25 + 0.2 * (time * 9.0).sin()})")
+  oval(pen, Point(27.0, -36.0), 4.0, 4.0, "#ffe066")
+  polygon(
+    pen,
+    [Point(-42.0, -9.0), Point(42.0, -9.0), Point(30.0, 12.0), Point(-30.0, 12.0)],
+    "#e23d4d",
+  )
+  line(pen, [Point(-42.0, -9.0), Point(42.0, -9.0)], 4.0, "#fff8ec")
+  line(pen, [Point(-5.0, 2.5), Point(5.0, 2.5)], 3.0, "#fff8ec")
+  line(pen, [Point(0.0, -2.5), Point(0.0, 7.5)], 3.0, "#fff8ec")
 }

@@ -96,3 +96,13 @@ pub fn draw_slush(pen: Pen, slab: Slab, radius: F64, time: F64) {
     oval(pen, crumb.plus(0.0, 1.5 * (time + F64(i)).sin()), size, size * slant, "#9fd6ea40")
   }
 }
+
+// Drops fly from a slab that's being left, and the units that it loses float up from it.
+pub fn draw_melting(pen: Pen, slab: Slab, radius: F64, units: Int, share: F64) {
+  lift = 90.0 * share * (1.0 - share)
+  for drop in outline(slab, radius * (0.8 + 0.6 * share)) {
+    oval(pen, drop.plus(0.0, -lift), 2.5, 3.5, "#bdf0ff")
+  }
+
+  label(pen, "−{units}", Point(0.0, -28.0 - 26.0 * share), 24, "#ffe066")
+}

@@ -64,12 +64,8 @@ pub fn draw_forecast(pen: Pen, stage: Stage, outcome: Outcome) {
   }
 }
 
-pub fn draw_stranded(pen: Pen, stage: Stage, game: Game) {
-  for walker in Walker.all {
-    if game.status(walker) == :stranded {
-      tag_walker(pen, stage, game, walker, "stranded", "#ffb3ba")
-    }
-  }
+pub fn draw_stranded(pen: Pen, stage: Stage, game: Game, walker: Walker) {
+  tag_walker(pen, stage, game, walker, "stranded", "#ffb3ba")
 }
 
 fn tag_walker(pen: Pen, stage: Stage, game: Game, walker: Walker, text: Str, color: Str) {

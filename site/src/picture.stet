@@ -2,16 +2,29 @@
 import browser
 import ./figures
 import ./floes
+import ./motion { Motion }
 import ./marks
 import ./outcome { Outcome }
 import ./spots { spot }
 import ./game { Game }
 import ./pen { Pen, placed }
 import ./scenery
-import ./stage { Stage }
+import ./stage { Point, Stage }
+import ./web { is_bank, place_count }
 import ./walkers { Side, Walker }
 
-pub data Scene { stage: Stage, game: Game, choices: List<Outcome>, preview: Outcome? }
+// While there's a motion, `game` is how things will stand once it's over.
+pub data Scene {
+  stage: Stage,
+  game: Game,
+  choices: List<Outcome>,
+  preview: Outcome?,
+  motion: Motion?,
+}
+
+fn Scene.is_afloat(self, walker: Walker) -> Bool {
+  @motion is some(motion) and motion.outcome.rescued.has(walker)
+}
 
 pub fn draw(pen: Pen, scene: Scene, time: F64) {
   pen.line_cap = :round
@@ -19,7 +32,8 @@ pub fn draw(pen: Pen, scene: Scene, time: F64) {
   scenery.draw_backdrop(pen, scene.stage, time)
   scenery.draw_snowfall(pen, scene.stage, time)
   draw_edges(pen, scene, time)
-  draw_necks(pen, scene)
+  if scene.motion is some(motion) { draw_departing(pen, scene.stage, motion) }
+  draw_necks(pen, scene.stage, scene.game)
   for side in Side.all { scenery.draw_bank(pen, scene.stage, side, time) }
   draw_plan(pen, scene, time)
   draw_surfaces(pen, scene)
@@ -27,6 +41,7 @@ pub fn draw(pen: Pen, scene: Scene, time: F64) {
     marks.draw_ring(pen, scene.stage, choice, choice.step == scene.preview?.step)
   }
 
+  if scene.motion is some(motion) { draw_melting(pen, scene.stage, motion) }
   draw_walkers(pen, scene, time)
   draw_tags(pen, scene, time)
 }
@@ -38,7 +53,12 @@ fn draw_plan(pen: Pen, scene: Scene, time: F64) {
 }
 
 fn draw_tags(pen: Pen, scene: Scene, time: F64) {
-  marks.draw_stranded(pen, scene.stage, scene.game)
+  for walker in Walker.all {
+    if scene.game.status(walker) == :stranded and not scene.is_afloat(walker) {
+      marks.draw_stranded(pen, scene.stage, scene.game, walker)
+    }
+  }
+
   if scene.choices.first() is some(choice) {
     marks.draw_pointer(pen, scene.stage, scene.game, choice.step.walker, time)
   }
@@ -48,10 +68,61 @@ fn draw_tags(pen: Pen, scene: Scene, time: F64) {
 
 fn draw_walkers(pen: Pen, scene: Scene, time: F64) {
   for walker in Walker.all {
-    placed(pen, spot(scene.stage, scene.game, walker), 1.0, () => {
-      figures.draw_walker(pen, walker, scene.game.status(walker), 0.0, time)
-    })
+    feet = scene.motion?.feet(scene.stage, walker) else spot(scene.stage, scene.game, walker)
+    stride = if scene.motion is some(motion) and motion.outcome.step.walker == walker {
+      2.0 * motion.walked()
+    } else {
+      0.0
+    }
+
+    placed(
+      pen,
+      feet,
+      1.0,
+      () => figures.draw_walker(pen, walker, scene.game.status(walker), stride, time),
+    )
+    if scene.motion is some(motion) and scene.is_afloat(walker) {
+      placed(
+        pen,
+        motion.boat(scene.stage, walker),
+        motion.boat_opacity(),
+        () => figures.draw_boat(pen, time),
+      )
+    }
   }
+}
+
+// Draws the necks and the slabs that a step has removed, as they fade.
+fn draw_departing(pen: Pen, stage: Stage, motion: Motion) {
+  (before, after) = (motion.outcome.before, motion.outcome.after)
+  placed(pen, Point(0.0, 0.0), 1.0 - motion.walked(), () => draw_necks(pen, stage, before))
+  for slab in stage.slabs {
+    thickness = before.ice.thickness[slab.place]
+    if thickness == 0 or after.ice.thickness[slab.place] > 0 { continue }
+    placed(
+      pen,
+      motion.shifted(slab.place, stage.center(slab.place)),
+      motion.opacity(slab.place),
+      () => {
+        floes.draw_edge(pen, slab, stage.radius(), thickness)
+        floes.draw_surface(pen, slab, stage.radius(), thickness)
+      },
+    )
+  }
+}
+
+fn draw_melting(pen: Pen, stage: Stage, motion: Motion) {
+  left = motion.outcome.left()
+  if is_bank(left) { return }
+  placed(pen, stage.center(left), 5.0 * (1.0 - motion.walked()), () => {
+    floes.draw_melting(
+      pen,
+      stage.slab(left),
+      stage.radius(),
+      motion.outcome.step.walker.weight,
+      motion.walked(),
+    )
+  })
 }
 
 fn draw_edges(pen: Pen, scene: Scene, time: F64) {
@@ -68,12 +139,12 @@ fn draw_edges(pen: Pen, scene: Scene, time: F64) {
   }
 }
 
-fn draw_necks(pen: Pen, scene: Scene) {
-  solid = scene.game.ice.solid()
-  for a, neighbors in scene.game.ice.web.neighbors {
+fn draw_necks(pen: Pen, stage: Stage, game: Game) {
+  solid = game.ice.solid()
+  for a, neighbors in game.ice.web.neighbors {
     for b in neighbors {
       if a < b and solid[a] and solid[b] {
-        floes.draw_neck(pen, scene.stage.link_end(a, b), scene.stage.link_end(b, a), a * 32 + b)
+        floes.draw_neck(pen, stage.link_end(a, b), stage.link_end(b, a), a * place_count + b)
       }
     }
   }

@@ -1,6 +1,7 @@
 // The game that's being played, and whose move it is. The person leads the west.
 import ./bridge { BridgeNumber, Span, build }
 import ./game { Game, Step }
+import ./motion { Motion }
 import ./outcome { Outcome, outcome_of }
 import ./rival { Skill }
 import ./walkers { Side, Walker }
@@ -9,7 +10,7 @@ import ./words
 
 pub data Setup { span: Span = :strait, number: BridgeNumber = 373, skill: Skill = :gentle }
 
-const thinking_time = 250ms
+const thinking_time = 150ms
 
 pub var setup = Setup {}
 pub var story: List<Outcome> = []
@@ -18,11 +19,14 @@ pub var story: List<Outcome> = []
 pub var notice = ""
 var preferred = Walker.west_hauler
 var aim: Place? = none
+var step_began = Clock.monotonic()
 
 live start = Game(build(@setup.span, @setup.number))
 pub live game = @story.last()?.after else @start
-pub live turn = @game.turn()
-pub live is_your_move = @turn == Side.west
+
+// A side's turn lasts until its step has played out.
+pub live turn: Side? = if play_out.running { @story.last()?.step.walker.side } else { @game.turn() }
+pub live is_your_move = @turn == Side.west and not play_out.running
 pub live is_over = @turn is none
 
 // When the walker who was chosen can't go on, the heaviest one who can takes over.
@@ -65,14 +69,28 @@ pub fn step_to(to: Place) {
 }
 
 fn take_step(step: Step) {
-  @story.push(outcome_of(@game, step) else panic("the step isn't allowed"))
+  outcome = outcome_of(@game, step) else panic("the step isn't allowed")
+  @story.push(outcome)
   @notice = ""
   @aim = none
+  play_out(outcome)
+}
+
+action play_out(outcome: Outcome) {
+  restart if running
+
+  @step_began = Clock.monotonic()
+  await sleep(motion.duration(outcome))
+}
+
+// The step that's playing out now, if there is one.
+pub fn current_motion() -> Motion? {
+  if not play_out.running { return none }
+  Motion { outcome: try @story.last(), elapsed: Clock.monotonic() - @step_began }
 }
 
 task play_for_the_page {
-  run while @turn == Side.east
-  restart on @story.size
+  run while @turn == Side.east and not play_out.running
 
   await sleep(thinking_time)
   if rival.choose(@game, @setup.skill) is some(step) { take_step(step) }
