@@ -37,6 +37,10 @@ p { margin: 0 }
 .west { --side: var(--west) }
 .east { --side: var(--east) }
 
+.masthead { display: flex; flex-wrap: wrap; align-items: baseline; gap: 2px 16px }
+.setup { color: #a5bad3 }
+.tools { display: flex; flex-wrap: wrap; align-self: center; gap: 4px; margin-left: auto }
+
 /* The parties, and whose turn it is. */
 
 .controls { display: grid; grid-template-columns: 19rem 1fr 19rem; gap: 12px }

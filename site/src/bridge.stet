@@ -1,5 +1,6 @@
 // Builds a bridge from its number. Turned half way round it's the same bridge, so that both sides
 // face the same ice.
+import json { Json }
 import random { Rng }
 import ./game { Game }
 import ./ice { Ice, Thickness }
@@ -11,6 +12,8 @@ pub table Span | title: Str    | columns: Int | outer_rows: Int | inner_rows: In
   sound        | "The Sound"   | 5            | 3               | 4
   strait       | "The Strait"  | 7            | 4               | 3
 }
+
+Span is Json
 
 pub type BridgeNumber = Int where 1 <= it <= 9999, "Give a number from 1 to 9999."
 

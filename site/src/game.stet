@@ -1,9 +1,10 @@
 // The rules of a crossing. Only `Game.play` changes a game, so its claims cover both players.
+import json { Json }
 import ./ice { Ice }
 import ./walkers { Side, Walker, Weight, walker_count }
 import ./web { Marks, Place, east_bank, first_slab, is_bank, place_count, west_bank }
 
-pub data Step { walker: Walker, to: Place }
+pub data Step is Json { walker: Walker, to: Place }
 pub type Status = walking | stranded | delivered
 
 type Places = [Place; walker_count]

@@ -1,5 +1,6 @@
 // The page's player. It looks some steps ahead, and weighs what each line of play does for its own
 // safest routes against what it does to the other side's.
+import json { Json }
 import ./game { Game, Step }
 import ./outlook { prospects }
 import ./walkers { Side }
@@ -10,6 +11,8 @@ pub table Skill | title: Str | depth: Int | spite: Int {
   wily          | "Wily"     | 3          | 80
   ruthless      | "Ruthless" | 5          | 100
 }
+
+Skill is Json
 
 const beyond_any_value = 100_000_000
 

@@ -1,19 +1,28 @@
 // The game that's being played, and whose move it is. The person leads the west.
+import json { Json }
+import storage
 import ./bridge { BridgeNumber, Span, build }
 import ./game { Game, Step }
 import ./motion { Motion }
-import ./outcome { Outcome, outcome_of }
+import ./outcome { Outcome, outcome_of, replay }
 import ./rival { Skill }
 import ./walkers { Side, Walker }
 import ./web { Place }
 import ./words
 
-pub data Setup { span: Span = :strait, number: BridgeNumber = 373, skill: Skill = :gentle }
+pub data Setup is Json { span: Span = :strait, number: BridgeNumber = 373, skill: Skill = :gentle }
+
+// Only the steps are saved, and they're played again by the rules when the page opens.
+data Saved is Json { setup: Setup = Setup {}, steps: List<Step> = [] }
 
 const thinking_time = 150ms
 
-pub var setup = Setup {}
-pub var story: List<Outcome> = []
+live saved = storage.slot("crossing", Saved {})
+
+// Each tab plays its own game, and the one that changed last is the one that's kept.
+pub var setup = @saved.value.setup
+live start = Game(build(@setup.span, @setup.number))
+pub var story = replay(@start, @saved.value.steps)
 
 // The answer to something that the person tried, such as a step onto thin ice.
 pub var notice = ""
@@ -21,13 +30,15 @@ var preferred = Walker.west_hauler
 var aim: Place? = none
 var step_began = Clock.monotonic()
 
-live start = Game(build(@setup.span, @setup.number))
 pub live game = @story.last()?.after else @start
 
 // A side's turn lasts until its step has played out.
 pub live turn: Side? = if play_out.running { @story.last()?.step.walker.side } else { @game.turn() }
 pub live is_your_move = @turn == Side.west and not play_out.running
 pub live is_over = @turn is none
+
+live your_last_step = @story.find_last_where(outcome => outcome.step.walker.side == :west)
+pub live can_undo = @your_last_step is not none
 
 // When the walker who was chosen can't go on, the heaviest one who can takes over.
 pub live chosen: Walker = if @game.status(@preferred) == :walking {
@@ -44,6 +55,33 @@ pub live choices: List<Outcome> = if @is_your_move {
 }
 
 pub live preview: Outcome? = @choices.first_where(choice => choice.step.to == @aim)
+
+pub fn random_number() -> BridgeNumber { 1 + Random.below(9999) }
+
+pub fn begin(next: Setup) {
+  @setup = next
+  @preferred = :west_hauler
+  rewind_to(0)
+}
+
+// Takes back the person's last step, and all that the page has done since.
+pub fn undo() {
+  last = @your_last_step else return
+  @preferred = @story[last].step.walker
+  rewind_to(last)
+}
+
+fn rewind_to(step_count: Size) {
+  play_out.stop()
+  @story.truncate(step_count)
+  note_change()
+}
+
+fn note_change() {
+  @saved.set(Saved { setup: @setup, steps: @story.map(outcome => outcome.step) })
+  @notice = ""
+  @aim = none
+}
 
 pub fn choose(walker: Walker) {
   if @game.status(walker) == :walking {
@@ -71,8 +109,7 @@ pub fn step_to(to: Place) {
 fn take_step(step: Step) {
   outcome = outcome_of(@game, step) else panic("the step isn't allowed")
   @story.push(outcome)
-  @notice = ""
-  @aim = none
+  note_change()
   play_out(outcome)
 }
 

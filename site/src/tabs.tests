@@ -10,6 +10,14 @@ pub fn open_page(width: Int = 1280) -> BrowserTab {
   tab
 }
 
+pub fn set_out(tab: BrowserTab, span: Str, number: Int, skill: Str = "gentle") {
+  tab.click("New crossing")
+  tab.type("Water", span)
+  tab.type("Rival", skill)
+  tab.type(css("dialog input"), "{number}")
+  tab.click("Set out")
+}
+
 // Takes a step by its button, and waits for the page's reply.
 pub fn walk(tab: BrowserTab, place: Str) {
   tab.click("To {place}")

@@ -1,4 +1,5 @@
 // The two parties, and the three walkers in each.
+import json { Json }
 import ./web { Place, east_bank, west_bank }
 
 pub table Side | home: Place | goal: Place {
@@ -20,6 +21,8 @@ pub table Walker | side: Side | weight: Weight | title: Str {
   east_porter    | :east      | 2              | "Porter"
   east_hauler    | :east      | 3              | "Hauler"
 }
+
+Walker is Json
 
 pub const walker_count = 6
 

@@ -1,0 +1,55 @@
+// The dialog in which a new crossing is set up.
+import widgets/dialog
+import ./bridge { BridgeNumber, Span }
+import ./rival { Skill }
+import ./session { Setup }
+
+table manner(skill: Skill) -> Str {
+  :gentle   => "mostly minds its own crossing"
+  :wily     => "looks three steps ahead"
+  :ruthless => "looks five steps ahead"
+}
+
+pub view Chooser(on.close) {
+  var span = session.setup.span
+  var skill = session.setup.skill
+  var number: BridgeNumber? = session.random_number()
+
+  fn set_out() {
+    session.begin(Setup { span: @span, skill: @skill, number: @number else return })
+    on.close()
+  }
+
+  <dialog.Dialog aria-label="A new crossing" on.close={on.close()}>
+    <form on.submit={set_out()}>
+      <h2>"A new crossing"</h2>
+      <label>
+        "Water"
+        <select value={edit @span}>
+          for choice in Span.all {
+            <option value={choice.name}>"{choice.title}, {choice.slabs().size} slabs"</option>
+          }
+        </select>
+      </label>
+      <label>
+        "Rival"
+        <select value={edit @skill}>
+          for choice in Skill.all {
+            <option value={choice.name}>"{choice.title}: {manner(choice)}"</option>
+          }
+        </select>
+      </label>
+      <label>
+        "Bridge number"
+        <input inputmode="numeric" value={edit @number}/>
+        <small>
+          "The same water and number always give the same bridge, so a friend can try yours."
+        </small>
+      </label>
+      <footer>
+        <button type="button" on.click={on.close()}>"Cancel"</button>
+        <button class="primary" disabled={@number is none}>"Set out"</button>
+      </footer>
+    </form>
+  </dialog.Dialog>
+}

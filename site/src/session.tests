@@ -1,0 +1,79 @@
+import test_tabs { css, wait }
+import ./tabs { heading, logbook, open_page, set_out, walk }
+
+with test_tabs
+
+test "Undo takes back a step and its reply, whenever it's pressed" {
+  tab = open_page()
+  expect tab.is_disabled("Undo")
+  tab.click("To A3")
+  wait(each(100ms, 680ms, 1s, 3s))
+  tab.click("Undo")
+  wait(3s)
+  expect logbook(tab).is_empty() and heading(tab) == "Your move"
+  walk(tab, "A1")
+  expect logbook(tab).size == 2
+}
+
+test "a new crossing replaces one whose step is still playing out" {
+  tab = open_page()
+  tab.click("To A3")
+  set_out(tab, "sound", 12, skill: "ruthless")
+  wait(3s)
+  expect tab.texts(css(".setup")) == ["The Sound · No. 12 · Ruthless rival"]
+  expect logbook(tab).is_empty() and heading(tab) == "Your move"
+}
+
+test "a bad number can't be used, and Cancel keeps the game" {
+  tab = open_page()
+  walk(tab, "A3")
+  tab.click("New crossing")
+  for number in ["0", "10000", "ice", ""] {
+    tab.type(css("dialog input"), number)
+    expect tab.is_disabled("Set out")
+  }
+
+  tab.click("Cancel")
+  expect logbook(tab).size == 2
+}
+
+test "after a reload, the page takes the turn that it was owed" {
+  tab = open_page()
+  set_out(tab, "narrows", 158)
+  tab.click("To A2")
+  tab.reload()
+  wait(2s)
+  expect tab.texts(css(".walker small"))
+    == ["at home", "at home", "on A2", "at home", "at home", "on E2"]
+}
+
+test "a damaged save, or one that cheats, gives a fresh game" {
+  tab = open_page()
+  tab.store(
+    :local,
+    "crossing",
+    each(
+      "[",
+      `{"steps":[{"walker":"west_hauler","to":1}]}`,
+      `{"steps":[{"walker":"west_hauler","to":99}]}`,
+    ),
+  )
+  tab.reload()
+  expect logbook(tab).is_empty() and heading(tab) == "Your move"
+}
+
+test "two tabs don't disturb each other's games" {
+  (first, second) = (open_page(), open_page())
+  first.click("To A1")
+  second.click("To A3")
+  wait(2s)
+  expect logbook(first)[1].starts_with("Your Hauler steps to A1.")
+  expect logbook(second)[1].starts_with("Your Hauler steps to A3.")
+}
+
+test "the game goes on when nothing can be saved" {
+  tab = open_page()
+  tab.set_storage_full(true)
+  walk(tab, "A3")
+  expect logbook(tab).size == 2
+}
