@@ -41,6 +41,23 @@ p { margin: 0 }
 .setup { color: #a5bad3 }
 .tools { display: flex; flex-wrap: wrap; align-self: center; gap: 4px; margin-left: auto }
 
+.board { position: relative }
+
+.ending {
+  position: absolute;
+  inset: 10px 0 auto;
+  width: fit-content;
+  margin: auto;
+  padding: 8px 24px 12px;
+  border: 1px solid #6dffbe60;
+  border-radius: 14px;
+  background: #0e1c33e6;
+  box-shadow: 0 0 48px #6dffbe40;
+  text-align: center;
+}
+
+.ending h2 { margin-bottom: 6px; font-size: 1.7rem }
+
 /* The parties, and whose turn it is. */
 
 .controls { display: grid; grid-template-columns: 19rem 1fr 19rem; gap: 12px }
@@ -91,6 +108,8 @@ p { margin: 0 }
 .notes { display: grid; grid-template-columns: 1fr 1fr; gap: 12px; color: #c9dcf0 }
 .notes h2 { margin: 4px 0 8px }
 .logbook ol { max-height: 22rem; margin: 0; padding-left: 2.2rem; overflow-y: auto }
+.guide ul { display: grid; gap: 6px; margin: 0 0 8px; padding-left: 1.1rem }
+.guide b { color: var(--foreground) }
 .logbook li::marker { color: var(--side); font-weight: 700 }
 
 @media (max-width: 960px) {
@@ -100,5 +119,6 @@ p { margin: 0 }
 
 @media (max-width: 700px) {
   main { max-width: 480px }
+  .ending { top: 40% }
   .controls, .notes { grid-template-columns: 1fr }
 }

@@ -1,17 +1,61 @@
 import icons { Icon }
+import widgets/shortcuts { Command }
 import ./board { Board }
 import ./chooser { Chooser }
+import ./ending { Ending }
+import ./guide { Guide }
 import ./panels { Logbook, Party, Turn }
 import ./session
+import ./walkers { Walker }
+
+type Shortcut = pick(Walker) | next_step | hint | undo | new_crossing
+
+const commands: List<Command<Shortcut>> = [
+  Command { id: :pick(:west_scout), label: "Pick your Scout", keys: "1" },
+  Command { id: :pick(:west_porter), label: "Pick your Porter", keys: "2" },
+  Command { id: :pick(:west_hauler), label: "Pick your Hauler", keys: "3" },
+  Command { id: :next_step, label: "Look at the next step, which Enter takes", keys: "s" },
+  Command { id: :hint, label: "Get a hint", keys: "h" },
+  Command { id: :undo, label: "Undo your last step", keys: "u" },
+  Command { id: :new_crossing, label: "Start a new crossing", keys: "n" },
+]
 
 var is_choosing = false
+var listener = shortcuts.Listener()
+
+fn run(shortcut: Shortcut) {
+  match shortcut {
+    :pick(walker) => session.choose(walker)
+    :next_step => focus_next_step()
+    :hint => session.give_hint()
+    :undo => session.undo()
+    :new_crossing => @is_choosing = true
+  }
+}
+
+fn focus_next_step() {
+  buttons = Window.find(".choice", "")
+  if buttons.is_empty() { return }
+  focused = buttons.find_where(((_, has_focus)) => has_focus) else -1
+  Window.focus_match(".choice", (focused + 1) % buttons.size)
+}
 
 view Page() {
-  <main>
+  <main on.keydown={if @listener.press(event, commands) is some(shortcut) { run(shortcut) }}>
     <Masthead/>
-    <Board/>
+    <div class="board">
+      <Board/>
+      if session.is_over { <Ending/> }
+    </div>
     <div class="controls"><Party side={:west}/><Turn/><Party side={:east}/></div>
-    <div class="notes"><Logbook/></div>
+    <div class="notes">
+      <Logbook/>
+      <Guide>
+        <details class="wide-only">
+          <summary>"Keys"</summary><shortcuts.Sheet commands={commands}/>
+        </details>
+      </Guide>
+    </div>
     if @is_choosing { <Chooser on.close={@is_choosing = false}/> }
   </main>
 }
@@ -23,6 +67,13 @@ view Masthead() {
     <h1>"The Thinning Ice Bridge"</h1>
     <p class="setup">"{setup.span.title} · No. {setup.number} · {setup.skill.title} rival"</p>
     <div class="tools">
+      <button
+        class="ghost small"
+        disabled={not session.is_your_move}
+        on.click={session.give_hint()}
+      >
+        <Icon name={icons.lightbulb}/>"Hint"
+      </button>
       <button class="ghost small" disabled={not session.can_undo} on.click={session.undo()}>
         <Icon name={icons.undo_2}/>"Undo"
       </button>

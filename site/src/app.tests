@@ -1,6 +1,6 @@
 // The first bridge begins with slabs A1 to A4, which are 3, 4, 5 and 1 thick.
-import test_tabs { css, wait }
-import ./tabs { heading, logbook, open_page, pick, prompt, walk }
+import test_tabs { BrowserTab, css, wait }
+import ./tabs { heading, logbook, open_page, pick, prompt, set_out, walk }
 
 with test_tabs
 
@@ -29,4 +29,75 @@ test "pointing at a step says what it would do, and doesn't take it" {
   tab.hover("To B3")
   expect prompt(tab).starts_with("If you go there: Your Hauler steps to B3. A3 thins to 2.")
   expect logbook(tab).size == 2
+}
+
+test "a step can be chosen, taken and undone by the keys" {
+  tab = open_page()
+  for key in ["2", "s", "s", "enter"] { tab.press(key) }
+  wait(2s)
+  expect logbook(tab)[1].starts_with("Your Porter steps to A2.")
+  tab.press("u")
+  expect logbook(tab).is_empty()
+}
+
+test "a hint names a step without taking it, and goes once a step is taken" {
+  tab = open_page()
+  tab.click("Hint")
+  expect prompt(tab).starts_with("Hint: Your ") and logbook(tab).is_empty()
+  walk(tab, "A1")
+  expect prompt(tab).starts_with("The page's ")
+}
+
+// Both Haulers and both Porters cross, and then the person's Scout takes the ice that the page's
+// Scout needed.
+fn strand_the_scout(tab: BrowserTab) {
+  set_out(tab, "narrows", 158)
+  for place in ["A2", "B2", "C3", "D2", "E3", "the east bank"] { walk(tab, place) }
+  for place in ["A1", "B1", "C1", "D1", "E1", "the east bank"] { walk(tab, place) }
+  for place in ["A1", "B1", "C2"] { walk(tab, place) }
+}
+
+test "a whole game, with a stranding, a rescue and a win" {
+  set_time_limit(120s)
+  tab = open_page()
+  strand_the_scout(tab)
+  expect tab.texts(css(".score")) == ["5", "5"]
+  expect tab.texts(css(".walker small"))
+    == ["on C2", "across", "across", "stranded", "across", "across"]
+  pick(tab, "Hauler")
+  expect prompt(tab) == "Your Hauler is already across."
+
+  walk(tab, "D1")
+  expect prompt(tab)
+    == "Your Scout steps to D1. C2 melts away. D2 drifts off. The page's Scout goes home by boat."
+  wait(2s)
+  walk(tab, "E2")
+  expect not tab.is_visible(css(".ending"))
+  walk(tab, "the east bank")
+  expect tab.texts(css(".ending h2")) == ["You win, 6 to 5"]
+  expect tab.texts(css(".score")) == ["6", "5"]
+  expect tab.attribute(css("canvas"), "aria-label")
+    == "The ice bridge. A2 is 1 thick. A3 is 1 thick. B2 is 1 thick. E1 is 1 thick."
+
+  tab.click("Try this bridge again")
+  expect tab.texts(css(".score")) == ["0", "0"]
+  expect tab.texts(css(".setup")) == ["The Narrows · No. 158 · Gentle rival"]
+}
+
+test "the last of a walk can be left to the page, and Undo takes it back over" {
+  set_time_limit(120s)
+  tab = open_page()
+  expect not tab.is_visible("Finish for me")
+  strand_the_scout(tab)
+  tab.click("Finish for me")
+  wait(15s)
+  expect tab.texts(css(".ending h2")) == ["You win, 6 to 5"]
+  tab.click("Undo")
+  wait(3s)
+  expect heading(tab) == "Your move" and tab.texts(css(".score")) == ["5", "5"]
+}
+
+test "random use never breaks the page" {
+  set_time_limit(120s)
+  open_page().run_random_steps(60)
 }

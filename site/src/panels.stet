@@ -39,7 +39,8 @@ view Badge(walker: Walker) {
 
 fn prompt() -> Text {
   if session.preview is some(outcome) {
-    return "If you go there: {words.describe(session.setup.span, outcome)}"
+    lead = if outcome.step == session.hint { "Hint" } else { "If you go there" }
+    return "{lead}: {words.describe(session.setup.span, outcome)}"
   }
 
   if not session.notice.is_empty() { return session.notice }
@@ -51,7 +52,7 @@ fn heading() -> Text {
   match session.turn {
     some(:west) => "Your move"
     some(:east) => "The page's move"
-    none => words.verdict(session.game)
+    none => "The crossing is over"
   }
 }
 
@@ -61,6 +62,9 @@ pub view Turn() {
     <p class="prompt" role="status">{prompt()}</p>
     <div class="choices">
       for choice in session.choices key choice.step.to { <Choice outcome={choice}/> }
+      if session.can_finish {
+        <button class="ghost small" on.click={session.finish()}>"Finish for me"</button>
+      }
     </div>
   </section>
 }

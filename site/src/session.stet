@@ -28,13 +28,15 @@ pub var story = replay(@start, @saved.value.steps)
 pub var notice = ""
 var preferred = Walker.west_hauler
 var aim: Place? = none
+pub var hint: Step? = none
+var is_finishing = false
 var step_began = Clock.monotonic()
 
 pub live game = @story.last()?.after else @start
 
 // A side's turn lasts until its step has played out.
 pub live turn: Side? = if play_out.running { @story.last()?.step.walker.side } else { @game.turn() }
-pub live is_your_move = @turn == Side.west and not play_out.running
+pub live is_your_move = @turn == Side.west and not play_out.running and not @is_finishing
 pub live is_over = @turn is none
 
 live your_last_step = @story.find_last_where(outcome => outcome.step.walker.side == :west)
@@ -55,6 +57,10 @@ pub live choices: List<Outcome> = if @is_your_move {
 }
 
 pub live preview: Outcome? = @choices.first_where(choice => choice.step.to == @aim)
+  else @choices.first_where(choice => choice.step == @hint)
+
+// Once the page can't move, the person may leave the rest of the walk to it.
+pub live can_finish = @is_your_move and not @game.can_move(:east)
 
 pub fn random_number() -> BridgeNumber { 1 + Random.below(9999) }
 
@@ -73,12 +79,14 @@ pub fn undo() {
 
 fn rewind_to(step_count: Size) {
   play_out.stop()
+  @is_finishing = false
   @story.truncate(step_count)
   note_change()
 }
 
 fn note_change() {
   @saved.set(Saved { setup: @setup, steps: @story.map(outcome => outcome.step) })
+  @hint = none
   @notice = ""
   @aim = none
 }
@@ -95,6 +103,15 @@ pub fn choose(walker: Walker) {
 }
 
 pub fn aim_at(place: Place?) { @aim = place }
+
+pub fn give_hint() {
+  if not @is_your_move { return }
+  step = rival.choose(@game, :ruthless) else return
+  choose(step.walker)
+  @hint = step
+}
+
+pub fn finish() { @is_finishing = true }
 
 pub fn step_to(to: Place) {
   if not @is_your_move { return }
@@ -127,8 +144,9 @@ pub fn current_motion() -> Motion? {
 }
 
 task play_for_the_page {
-  run while @turn == Side.east and not play_out.running
+  run while (@turn == Side.east or (@is_finishing and not @is_over)) and not play_out.running
 
   await sleep(thinking_time)
-  if rival.choose(@game, @setup.skill) is some(step) { take_step(step) }
+  skill = if @turn == Side.east { @setup.skill } else { Skill.ruthless }
+  if rival.choose(@game, skill) is some(step) { take_step(step) }
 }
