@@ -97,9 +97,9 @@ p { margin: 0 }
   text-align: center;
 }
 
-.turn { display: grid; grid-template-rows: auto 1fr auto; gap: 4px; outline: none; text-align: center }
+.turn { display: grid; align-content: start; gap: 6px; outline: none; text-align: center }
 .prompt { min-height: 3lh; color: #c9dcf0 }
-.choices { display: flex; flex-wrap: wrap; justify-content: center; gap: 6px; min-height: 2rem }
+.choices { display: flex; flex-wrap: wrap; align-items: center; justify-content: center; gap: 6px; min-height: 2rem }
 .choice { border: 1px solid var(--west) }
 .choice.costly { border: 1px dashed #ff5d6c }
 

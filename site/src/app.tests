@@ -64,6 +64,7 @@ test "a whole game, with a stranding, a rescue and a win" {
   expect tab.texts(css(".score")) == ["5", "5"]
   expect tab.texts(css(".walker small"))
     == ["on C2", "across", "across", "stranded", "across", "across"]
+  expect tab.texts(css(".choice.costly")) == ["To B2"]
   pick(tab, "Hauler")
   expect prompt(tab) == "Your Hauler is already across."
 

@@ -7,7 +7,7 @@ with test_tabs
 
 test "a walker is picked and moved on the canvas" {
   tab = open_page()
-  press(tab, 62.0, 245.0)
+  press(tab, 80.0, 235.0)
   point(tab, 216.0, 527.0)
   expect prompt(tab).starts_with("If you go there: Your Scout steps to A4.")
   press(tab, 216.0, 527.0)
@@ -36,4 +36,44 @@ test "on a phone the bridge stands upright, and fits" {
   expect not tab.overflows_horizontally(css("html"))
   press(tab, 324.0, 722.0, width: 520.0)
   expect logbook(tab)[0].starts_with("Your Hauler steps to A3.")
+}
+
+fn color(tab: BrowserTab, x: F64, y: F64) -> Text {
+  scale = tab.bounding_box(css("canvas")).width / 1200.0
+  pixel = tab.color_at(css("canvas"), x * scale, y * scale)
+  "#{pixel.r.hex(2)}{pixel.g.hex(2)}{pixel.b.hex(2)}"
+}
+
+// Reads a slab's thickness from the shade of its top. 0 is water, and 6 is that or more.
+fn shade(tab: BrowserTab, x: F64, y: F64) -> Int {
+  shades: List<Text> = ["#6aa9c4", "#8fc8de", "#b4e0ef", "#cdecf7", "#e0f4fb", "#f4fcff"]
+
+  // A crack may run through any one point.
+  found =
+    [-33.0, -28.0, 28.0, 33.0].filter_map(aside => shades.find(color(tab, x + aside, y + 2.0)))
+  (found.first() else -1) + 1
+}
+
+test "the canvas shows each slab's thickness, and just the links that there are" {
+  tab = open_page()
+  wait(1s)
+  expect [185.0, 299.0, 413.0, 527.0].map(y => shade(tab, 216.0, y)) == [3, 4, 5, 1]
+  expect [242.0, 356.0, 470.0].map(y => shade(tab, 344.0, y)) == [4, 2, 6]
+  expect [185.0, 299.0, 413.0, 527.0].map(y => shade(tab, 984.0, y)) == [1, 5, 4, 3]
+
+  // A2 is joined to B1, and not to B2.
+  expect color(tab, 280.0, 270.0) == "#a9d6e8" and color(tab, 280.0, 327.0) != "#a9d6e8"
+}
+
+test "the canvas shows a walker on its slab, and the slab thinner or gone once it's left" {
+  (slab, y, before, after) = each(("A1", 185.0, 3, 0), ("A2", 299.0, 4, 1))
+  coat = "#ff9d42"
+  tab = open_page()
+  walk(tab, slab)
+  wait(1s)
+  expect shade(tab, 216.0, y) == before and color(tab, 206.0, y - 23.0) == coat
+  walk(tab, "B1")
+  wait(1s)
+  expect shade(tab, 216.0, y) == after and color(tab, 206.0, y - 23.0) != coat
+  expect color(tab, 334.0, 219.0) == coat
 }

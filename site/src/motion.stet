@@ -37,7 +37,7 @@ pub fn Motion.opacity(self, slab: Place) -> F64 {
 pub fn Motion.shifted(self, slab: Place, point: Point) -> Point {
   if not @outcome.drifted.has(slab) { return point.plus(0.0, 12.0 * @walked()) }
   drifted = @share(walk_ends, drift_ends)
-  point.plus(26.0 * drifted, 48.0 * drifted)
+  point.plus(26.0 * drifted, 40.0 * drifted)
 }
 
 pub fn Motion.feet(self, stage: Stage, walker: Walker) -> Point {
@@ -57,7 +57,7 @@ pub fn Motion.boat(self, stage: Stage, rider: Walker) -> Point {
   berth = F64(rider.weight - 2)
   start = @shifted(slab, stage.center(slab).plus(18.0 * berth, 0.0))
   shore = stage.ashore(rider.side.home, -44.0, 64.0 * berth)
-  bend = start.toward(shore, 0.5).plus(0.0, 110.0)
+  bend = start.toward(shore, 0.5).plus(0.0, 50.0)
   sailed = @share(boat_arrives, boat_lands)
   start.toward(bend, sailed).toward(bend.toward(shore, sailed), sailed)
 }

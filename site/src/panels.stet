@@ -45,12 +45,12 @@ fn prompt() -> Text {
 
   if not session.notice.is_empty() { return session.notice }
   if session.story.last() is some(outcome) { return words.describe(session.setup.span, outcome) }
-  "Pick a walker, then a ringed slab. Leaving a slab melts it by the walker's weight, and there isn't enough ice for everyone."
+  "Get more weight to the far bank than the page does. Pick a walker, then a ringed slab. Leaving a slab melts it by the walker's weight."
 }
 
 fn heading() -> Text {
   match session.turn {
-    some(:west) => "Your move"
+    some(:west) => if session.is_your_move { "Your move" } else { "Your party is on the move" }
     some(:east) => "The page's move"
     none => "The crossing is over"
   }
@@ -59,13 +59,14 @@ fn heading() -> Text {
 pub view Turn() {
   <section class="turn" tabindex="-1">
     <h2>{heading()}</h2>
-    <p class="prompt" role="status">{prompt()}</p>
     <div class="choices">
       for choice in session.choices key choice.step.to { <Choice outcome={choice}/> }
       if session.can_finish {
         <button class="ghost small" on.click={session.finish()}>"Finish for me"</button>
       }
     </div>
+    // This comes last, so that a long preview can't push a button from under the pointer.
+    <p class="prompt" role="status">{prompt()}</p>
   </section>
 }
 

@@ -45,7 +45,7 @@ fn draw_sky(pen: Pen, stage: Stage, time: F64) {
 
 fn draw_aurora(pen: Pen, stage: Stage, time: F64) {
   shade(pen, -72.0, 8.0, ["#9a6bff00", "#7d8cff30", "#45e0c060", "#6dffbeb0", "#6dffbe00"])
-  for ray in 0..200 {
+  for ray in -2..=202 {
     x = F64(ray) * stage.width() / 200.0
     y = 76.0 + 15.0 * (x / 130.0 + time * 0.25).sin() + 7.0 * (x / 47.0 - time * 0.4).sin()
     glow = 0.26 + 0.16 * (x / 170.0 - time * 0.3 - 2.0).sin() + 0.06 * (x / 9.0 + time).sin()

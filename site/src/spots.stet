@@ -18,11 +18,15 @@ pub fn spot(stage: Stage, game: Game, walker: Walker) -> Point {
   stage.center(place).plus(position * min(38.0, 96.0 / F64(riders.size)), -1.0)
 }
 
-// Each walker has a spot of its own on both banks.
+// Each walker has a spot of its own on both banks. Arrivals stand between those who live there.
 fn bank_spot(stage: Stage, bank: Place, walker: Walker) -> Point {
-  rank = F64(walker.weight - 1 + (if bank == walker.side.home { 0 } else { 3 }))
-  if not stage.is_upright { return stage.ashore(bank, 62.0, -92.0 + 64.0 * rank) }
-  stage.ashore(bank, 46.0, -140.0 + 68.0 * rank).plus(0.0, 24.0)
+  arrived = if bank == walker.side.goal { 1.0 } else { 0.0 }
+  rank = 2.0 * F64(walker.weight - 1) + arrived
+  if stage.is_upright {
+    return stage.ashore(bank, 46.0, -140.0 + 68.0 * rank).plus(0.0, 24.0)
+  }
+
+  stage.ashore(bank, 44.0 + 42.0 * arrived, -100.0 + 62.0 * rank)
 }
 
 // Only the person's own walkers can be picked, so a press on any other reaches the slab beneath.
