@@ -6,6 +6,7 @@ import ./ending { Ending }
 import ./guide { Guide }
 import ./panels { Logbook, Party, Turn }
 import ./session
+import ./sound
 import ./walkers { Walker }
 
 type Shortcut = pick(Walker) | next_step | hint | undo | new_crossing
@@ -67,6 +68,14 @@ view Masthead() {
     <h1>"The Thinning Ice Bridge"</h1>
     <p class="setup">"{setup.span.title} · No. {setup.number} · {setup.skill.title} rival"</p>
     <div class="tools">
+      <button
+        class="ghost small icon"
+        aria-label="Sound"
+        aria-pressed={sound.is_on}
+        on.click={sound.toggle()}
+      >
+        <Icon name={if sound.is_on { icons.volume_2 } else { icons.volume_x }}/>
+      </button>
       <button
         class="ghost small"
         disabled={not session.is_your_move}

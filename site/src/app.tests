@@ -102,3 +102,11 @@ test "random use never breaks the page" {
   set_time_limit(120s)
   open_page().run_random_steps(60)
 }
+
+test "sound starts off, and the game plays on with it" {
+  tab = open_page()
+  expect tab.attribute("Sound", "aria-pressed") == "false"
+  tab.click("Sound")
+  walk(tab, "A3")
+  expect tab.attribute("Sound", "aria-pressed") == "true" and logbook(tab).size == 2
+}

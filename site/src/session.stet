@@ -6,6 +6,7 @@ import ./game { Game, Step }
 import ./motion { Motion }
 import ./outcome { Outcome, outcome_of, replay }
 import ./rival { Skill }
+import ./sound
 import ./walkers { Side, Walker }
 import ./web { Place }
 import ./words
@@ -127,6 +128,7 @@ fn take_step(step: Step) {
   outcome = outcome_of(@game, step) else panic("the step isn't allowed")
   @story.push(outcome)
   note_change()
+  sound.accompany(outcome)
   play_out(outcome)
 }
 
