@@ -115,31 +115,9 @@ proof fn no_chain_escapes(web: Web, open: Marks, reached: Marks, from: Place) {
   require reached[from] and web.is_closed(open, reached)
   claim every to in 0..place_count {
     if web.connects(open, from, to) { reached[to] }
-  } by {
-    prove every chain: Chain {
-      if web.is_chain(open, chain.places, from, to) { reached[to] }
-    } by {
-      chain_stays(web, open, reached, chain.places, from, to)
-    }
   }
 }
 
 spec fn Web.is_closed(self, open: Marks, reached: Marks) -> Bool {
   every place in 0..place_count { not reached[place] or @is_explored(open, reached, place) }
-}
-
-proof fn chain_stays(
-  web: Web,
-  open: Marks,
-  reached: Marks,
-  chain: [Place],
-  from: Place,
-  to: Place,
-) {
-  require reached[from] and web.is_closed(open, reached)
-  claim if web.is_chain(open, chain, from, to) { reached[to] }
-
-  if chain.size > 1 {
-    chain_stays(web, open, reached, chain[..chain.size - 1], from, chain[chain.size - 2])
-  }
 }
