@@ -76,4 +76,14 @@ test "the canvas shows a walker on its slab, and the slab thinner or gone once i
   wait(1s)
   expect shade(tab, 216.0, y) == after and color(tab, 206.0, y - 23.0) != coat
   expect color(tab, 334.0, 219.0) == coat
+
+  // The neck to B1 goes when the slab does.
+  expect (color(tab, 280.0, (y + 242.0) / 2.0) == "#a9d6e8") == (after > 0)
+}
+
+test "a hint doesn't hide why a step was refused" {
+  tab = open_page()
+  tab.click("Hint")
+  press(tab, 600.0, 356.0)
+  expect prompt(tab).ends_with("can't reach D2 in one step.")
 }

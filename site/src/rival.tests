@@ -20,8 +20,9 @@ test "with room for only one walker, it sends the heaviest" (skill: Skill) {
 
 test "it takes the slab that the other side's Hauler needs" {
   // The west's Hauler is on 2, and only 4 can bear it to the east bank.
+  // For its own sake, the page would rather step to 6, which is thicker.
   game =
-    played(ice_of([3, 3, 3, 2, 2], [[0, 2, 3, 4, 1], [0, 5, 6, 1], [4, 5]]), [(:west_hauler, 2)])
+    played(ice_of([3, 3, 3, 2, 9], [[0, 2, 3, 4, 1], [0, 5, 6, 1], [4, 5]]), [(:west_hauler, 2)])
   expect choose(game, :wily)?.to == 4
 }
 

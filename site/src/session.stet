@@ -97,10 +97,16 @@ pub fn choose(walker: Walker) {
     @preferred = walker
     @notice = ""
   } else {
-    @notice = words.why_idle(@game, walker)
+    explain(words.why_idle(@game, walker))
   }
 
   @aim = none
+}
+
+// A hint would be shown in place of the notice, so it goes.
+fn explain(reason: Str) {
+  @notice = reason
+  @hint = none
 }
 
 pub fn aim_at(place: Place?) { @aim = place }
@@ -120,7 +126,7 @@ pub fn step_to(to: Place) {
   if @game.allows(step) {
     take_step(step)
   } else {
-    @notice = words.refusal(@setup.span, @game, step)
+    explain(words.refusal(@setup.span, @game, step))
   }
 }
 

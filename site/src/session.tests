@@ -9,6 +9,7 @@ test "Undo takes back a step and its reply, whenever it's pressed" {
   tab.click("To A3")
   wait(each(100ms, 680ms, 1s, 3s))
   tab.click("Undo")
+  expect heading(tab) == "Your move"
   wait(3s)
   expect logbook(tab).is_empty() and heading(tab) == "Your move"
   walk(tab, "A1")
