@@ -78,3 +78,15 @@ test "the game goes on when nothing can be saved" {
   walk(tab, "A3")
   expect logbook(tab).size == 2
 }
+
+// The page's first version wrote this, at the end of a game.
+const first_save: [u8] = embed "golden/first-save.json"
+
+test "an old save still opens as the game that it was" {
+  tab = open_page()
+  tab.store(:local, "crossing", first_save.utf8())
+  tab.reload()
+  expect logbook(tab).size == 32 and tab.texts(css(".ending h2")) == ["You win, 6 to 5"]
+  expect tab.attribute(css("canvas"), "aria-label")
+    == "The ice bridge. A2 is 1 thick. A3 is 1 thick. B2 is 1 thick. E1 is 1 thick."
+}
