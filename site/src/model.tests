@@ -1,18 +1,24 @@
 // Plays random games beside a slow model of the rules, which shares none of their code.
-import random
+import random { Rng }
 import ./bridge { BridgeNumber, Span, build }
-import ./game { Game, Step }
-import ./walkers { Walker }
+import ./game { Game, Status, Step }
+import ./ice { Ice, Thickness }
+import ./outcome { outcome_of }
+import ./sketch { ice_of }
+import ./walkers { Side, Walker }
+import ./web { Place }
 
+// A side is known here by its home bank, which is 0 for the west and 1 for the east.
 const weights = [1, 2, 3, 1, 2, 3]
 const homes = [0, 0, 0, 1, 1, 1]
 
-data Model { links: List<(Int, Int)> = [], ice: List<Int> = [], places: List<Int> }
+data Model { links: List<(Int, Int)> = [], ice: List<Int> = [], places: List<Int>, due: Int = 0 }
+data Report { drifted: List<Int> = [], rescued: List<Int> = [], stranded: List<Int> = [] }
 
-fn model_of(game: Game) -> Model {
+fn model_of(ice: Ice) -> Model {
   var model = Model { places: homes.map(home => home) }
-  for a, neighbors in game.ice.web.neighbors {
-    model.ice.push(game.ice.thickness[a])
+  for a, neighbors in ice.web.neighbors {
+    model.ice.push(ice.thickness[a])
     for b in neighbors { model.links.push((a, b)) }
   }
 
@@ -44,36 +50,131 @@ fn Model.is_stranded(self, walker: Int) -> Bool {
   not @flood([@places[walker]], place => @bears(place, walker)).has(1 - homes[walker])
 }
 
-fn Model.step(edit self, walker: Int, to: Int) {
+fn Model.status(self, walker: Int) -> Status {
+  if @is_stranded(walker) { return :stranded }
+  if @places[walker] == 1 - homes[walker] { :delivered } else { :walking }
+}
+
+// The steps that a side could take if it were its turn, in order of walker and then of place.
+fn Model.steps_of(self, side: Int) -> List<(Int, Int)> {
+  var steps = List<(Int, Int)>()
+  for walker in 0..6 {
+    if homes[walker] != side or @status(walker) != :walking { continue }
+    for (from, to) in @links {
+      if from == @places[walker] and @bears(to, walker) { steps.push((walker, to)) }
+    }
+  }
+
+  steps.sorted()
+}
+
+// The real rule asks who has a route. This one asks who has a step.
+fn Model.turn(self) -> Int? {
+  [@due, 1 - @due].first_where(side => not @steps_of(side).is_empty())
+}
+
+fn Model.score(self, side: Int) -> Int {
+  var total = 0
+  for walker in 0..6 {
+    if homes[walker] == side and @places[walker] == 1 - side { total += weights[walker] }
+  }
+
+  total
+}
+
+fn Model.step(edit self, walker: Int, to: Int) -> Report {
+  var report = Report {}
+  was_stranded = List.filled_by(6, other => @is_stranded(other))
   if @places[walker] >= 2 { @ice[@places[walker]] -= weights[walker] }
   @places[walker] = to
+  @due = 1 - homes[walker]
   held = @flood([0, 1], place => @ice[place] > 0)
   for place in 0..@ice.size {
-    if not held.has(place) { @ice[place] = 0 }
+    if held.has(place) or @ice[place] == 0 { continue }
+    @ice[place] = 0
+    report.drifted.push(place)
   }
 
   for rider in 0..6 {
-    if not held.has(@places[rider]) { @places[rider] = homes[rider] }
+    if held.has(@places[rider]) { continue }
+    @places[rider] = homes[rider]
+    report.rescued.push(rider)
+  }
+
+  for other in 0..6 {
+    if @is_stranded(other) and not was_stranded[other] { report.stranded.push(other) }
+  }
+
+  report
+}
+
+fn expect_same_position(game: Game, model: Model) {
+  expect game.ice.thickness.map(units => Int(units)) == model.ice
+  expect game.turn().map(side => Int(side)) == model.turn()
+  allowed = model.turn().map(side => model.steps_of(side)) else []
+  expect game.steps().map(step => (Int(step.walker), Int(step.to))).sorted() == allowed
+  for i, walker in Walker.all {
+    expect game.place(walker) == model.places[i]
+    expect game.status(walker) == model.status(i)
+    for to in 0..32 {
+      expect game.allows(Step { walker, to }) == allowed.has((i, to))
+    }
+  }
+
+  for i, side in Side.all {
+    expect game.score(side) == model.score(i)
+    expect (game.leader() == side) == (model.score(i) > model.score(1 - i))
   }
 }
 
-test "a random game follows the model to its end" (span: Span, number: BridgeNumber, seed: u16) {
-  var rng = random.new(seed)
-  var game = Game(build(span, number))
-  var model = model_of(game)
+// The events that the numbered bridges seldom show.
+type Rarity = drift | rescue | shared_boat | second_chance | rescued_but_stranded | skipped_turn
+
+fn play_beside_model(ice: Ice, edit rng: Rng) -> List<Rarity> {
+  var game = Game(ice), model = model_of(ice), met = List<Rarity>()
+  expect_same_position(game, model)
   while rng.choice(game.steps()) is some(step) {
+    outcome = outcome_of(game, step) else panic("a step that was offered has no outcome")
     expect game.play(step)
-    model.step(Int(step.walker), step.to)
-    expect game.ice.thickness.map(units => Int(units)) == model.ice
-    steps = game.steps()
-    for i, walker in Walker.all {
-      expect game.place(walker) == model.places[i]
-      expect (game.status(walker) == :stranded) == model.is_stranded(i)
-      for to in 0..32 {
-        expect steps.has(Step { walker, to }) == game.allows(Step { walker, to })
-      }
+    report = model.step(Int(step.walker), step.to)
+    expect_same_position(game, model)
+    expect outcome.after == game
+    expect outcome.drifted.map(slab => Int(slab)) == report.drifted
+    expect outcome.rescued.map(walker => Int(walker)) == report.rescued
+    expect outcome.stranded.map(walker => Int(walker)) == report.stranded
+
+    if not report.drifted.is_empty() { met.push(:drift) }
+    if report.rescued.size > 1 { met.push(:shared_boat) }
+    if game.turn() == step.walker.side { met.push(:skipped_turn) }
+    for rider in outcome.rescued {
+      met.push(match (outcome.before.status(rider), game.status(rider)) {
+        (:stranded, :walking) => :second_chance
+        (:walking, :stranded) => :rescued_but_stranded
+        else => :rescue
+      })
     }
   }
 
   expect game.turn() is none
+  met
+}
+
+test "a random game follows the model to its end" (span: Span, number: BridgeNumber, seed: u16) {
+  var rng = random.new(seed)
+  _ = play_beside_model(build(span, number), edit rng)
+}
+
+// A few slabs, joined anyhow. It may have dead ends, open water, loose slabs, or banks that touch.
+fn tangle(edit rng: Rng) -> Ice {
+  var slabs = List<Thickness>(), links = List<List<Place>>()
+  for _ in 0..rng.between(1, 7) { slabs.push(rng.below(10)) }
+  places: List<Place> = List.filled_by(slabs.size + 2, place => place)
+  for _ in 0..places.size + 1 { links.push(rng.sample(places, 2)) }
+  ice_of(slabs, links)
+}
+
+test "games on small, odd bridges follow the model, and meet every rare event" {
+  var rng = random.new(1), met = List<Rarity>()
+  for _ in 0..1000 { met.append(play_beside_model(tangle(edit rng), edit rng)) }
+  expect Rarity.all.filter(rarity => met.count(other => other == rarity) < 5) == []
 }
