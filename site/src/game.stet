@@ -13,13 +13,21 @@ pub type Game { pub readonly ice: Ice, places: Places, pub readonly last_mover: 
   // Nobody ever stands on open water, or on ice that's too thin for all who are on it.
   claim every slab in first_slab..place_count { load(@places, slab) <= @ice.thickness[slab] }
 
+// The weight of all who are on a place, from both sides.
 fn load(places: Places, place: Place) -> Int {
+  spec scouts = [places[0], places[3]].count(at => at == place)
+  spec porters = [places[1], places[4]].count(at => at == place)
+  spec haulers = [places[2], places[5]].count(at => at == place)
+  claim result == scouts + 2 * porters + 3 * haulers
+
   Walker.all.sum(walker => if places[Int(walker)] == place { Int(walker.weight) } else { 0 })
 }
 
 // Everyone starts on their own bank, and the west moves first.
 pub fn Game.new(ice: Ice) -> Game {
   claim every walker: Walker { result.place(walker) == walker.side.home }
+  claim identical(result.ice, ice)
+  claim (result.turn() == Side.west) == result.can_move(:west)
 
   places: Places = [west_bank, west_bank, west_bank, east_bank, east_bank, east_bank]
   Game { ice, places, last_mover: :east }
@@ -28,9 +36,17 @@ pub fn Game.new(ice: Ice) -> Game {
 pub fn Game.place(self, walker: Walker) -> Place { @places[Int(walker)] }
 
 // The thickness that a slab will have left once its riders have gone.
-pub fn Game.spare(self, slab: Place) -> Int { @ice.thickness[slab] - load(@places, slab) }
+pub fn Game.spare(self, slab: Place) -> Int {
+  claim result + load(@places, slab) == @ice.thickness[slab]
+  claim is_bank(slab) or 0 <= result <= @ice.thickness[slab]
 
+  @ice.thickness[slab] - load(@places, slab)
+}
+
+// Whether a place could take this weight as well as all who are on it.
 pub fn Game.bears(self, place: Place, weight: Weight) -> Bool {
+  claim result == (is_bank(place) or load(@places, place) + weight <= @ice.thickness[place])
+
   is_bank(place) or @spare(place) >= weight
 }
 
@@ -74,7 +90,19 @@ pub fn Game.turn(self) -> Side? {
   if @can_move(@last_mover) { @last_mover } else { none }
 }
 
+// On its side's turn, a walker who has a route and hasn't crossed may follow any one link to a
+// place that bears it.
 pub fn Game.allows(self, step: Step) -> Bool {
+  spec walker = step.walker
+  spec is_due = walker.side != @last_mover or not @can_move(walker.side.other())
+  spec is_free = @place(walker) != walker.side.goal and @has_route(walker)
+  spec is_linked = @ice.web.neighbors[@place(walker)].has(step.to)
+  claim result == (is_due and is_free and is_linked and @bears(step.to, walker.weight))
+
+  // Whatever the rule above says, nobody passes by standing still, or steps through the ice.
+  claim if result { step.to != @place(walker) }
+  claim if result and not is_bank(step.to) { @ice.thickness[step.to] >= walker.weight }
+
   @ice.web.joins(@place(step.walker), step.to)
     and @bears(step.to, step.walker.weight)
     and @status(step.walker) == :walking
@@ -83,13 +111,32 @@ pub fn Game.allows(self, step: Step) -> Bool {
 
 // Every step that can be taken now.
 pub fn Game.steps(self) -> List<Step> {
+  claim every step: Step { result.has(step) == @allows(step) }
+  claim result.is_empty() == (@turn() is none)
+
   side = @turn() else return []
   var steps = List<Step>()
-  for walker in side.party() {
+  for lighter, walker in side.party() {
+    invariant every step: Step {
+      steps.has(step) == (@allows(step) and step.walker.weight <= lighter)
+    }
+
     if @status(walker) != :walking { continue }
-    for to in @ice.web.neighbors[@place(walker)] {
+    neighbors = @ice.web.neighbors[@place(walker)]
+    for seen, to in neighbors {
+      invariant every step: Step {
+        is_seen = step.walker == walker and neighbors[..seen].has(step.to)
+        steps.has(step) == (@allows(step) and (step.walker.weight <= lighter or is_seen))
+      }
+
       if @bears(to, walker.weight) { steps.push(Step { walker, to }) }
     }
+  }
+
+  prove every walker: Walker {
+    if walker.side == side and @status(walker) == :walking { not steps.is_empty() }
+  } by {
+    a_walker_can_step(self, walker)
   }
 
   steps

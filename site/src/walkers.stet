@@ -33,3 +33,12 @@ pub fn Side.party(self) -> [Walker; 3] {
     :east => [:east_scout, :east_porter, :east_hauler]
   }
 }
+
+// The other claims read the two tables above, so this says what those have to hold.
+pub proof fn the_parties_are_matched(side: Side, weight: Weight) {
+  claim Side.west.home == west_bank and Side.east.home == east_bank
+  claim side.goal == side.other().home and side.goal != side.home
+  claim every walker: Walker {
+    (walker.side == side and walker.weight == weight) == (walker == side.party()[weight - 1])
+  }
+}

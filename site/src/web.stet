@@ -9,7 +9,11 @@ pub const west_bank: Place = 0
 pub const east_bank: Place = 1
 pub const first_slab: Place = 2
 
-pub fn is_bank(place: Place) -> Bool { place == west_bank or place == east_bank }
+pub fn is_bank(place: Place) -> Bool {
+  claim result == (place < first_slab)
+
+  place == west_bank or place == east_bank
+}
 
 // A yes or a no for each place.
 pub type Marks = [Bool; place_count]
@@ -21,12 +25,22 @@ pub type Web { pub readonly neighbors: List<List<Place>> }
     every b in @neighbors[a] { a != b and @neighbors[b].has(a) }
   }
 
-pub fn Web.new() -> Web { Web { neighbors: List.filled(place_count, List<Place>()) } }
+pub fn Web.new() -> Web {
+  claim every a in 0..place_count { result.neighbors[a].is_empty() }
+
+  Web { neighbors: List.filled(place_count, List<Place>()) }
+}
 
 pub fn Web.joins(self, a: Place, b: Place) -> Bool { @neighbors[a].has(b) }
 
 pub fn Web.link(edit self, a: Place, b: Place) {
   require a != b
+  claim every from in 0..place_count {
+    every to in 0..place_count {
+      @joins(from, to)
+        == ((old self).joins(from, to) or (from, to) == (a, b) or (from, to) == (b, a))
+    }
+  }
 
   if @joins(a, b) { return }
   @neighbors[a].push(b)
