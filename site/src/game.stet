@@ -4,6 +4,8 @@ import ./ice { Ice }
 import ./walkers { Side, Walker, Weight, walker_count }
 import ./web { Marks, Place, east_bank, first_slab, is_bank, place_count, west_bank }
 
+part game_lemmas
+
 pub data Step is Json { walker: Walker, to: Place }
 pub type Status = walking | stranded | delivered
 
@@ -113,6 +115,8 @@ pub fn Game.allows(self, step: Step) -> Bool {
 pub fn Game.steps(self) -> List<Step> {
   claim every step: Step { result.has(step) == @allows(step) }
   claim result.is_empty() == (@turn() is none)
+  claim never panics
+  claim terminates
 
   side = @turn() else return []
   var steps = List<Step>()
@@ -155,11 +159,23 @@ pub fn Game.play(edit self, step: Step) -> Bool {
 
   // Nor does a slab ever bear more than it did, so no walker is stranded who could have waited.
   claim every slab in first_slab..place_count { @spare(slab) <= (old self).spare(slab) }
+  claim every walker: Walker {
+    if (old self).status(walker) == :stranded and @place(walker) == (old self).place(walker) {
+      @status(walker) == :stranded
+    }
+  } by {
+    no_route_opens(old self, self, walker)
+  }
 
   // Nobody who has crossed is taken back.
   claim every walker: Walker {
     if (old self).is_delivered(walker) { @is_delivered(walker) }
   }
+
+  // Every game ends, however it's played, since each step uses up some of a limited fuel.
+  claim if result { 0 <= @fuel() < (old self).fuel() } by { a_step_uses_fuel(old self, self, step) }
+  claim never panics
+  claim terminates
 
   if not @allows(step) { return false }
   ice = @ice.melted(@place(step.walker), step.walker.weight).drifted()
@@ -186,6 +202,22 @@ pub spec fn Game.follows(self, before: Game, step: Step) -> Bool {
     and identical(@ice.web, before.ice.web)
     and @last_mover == step.walker.side
 }
+
+// No more steps than this can still be taken. A step off a slab thins it, a step onto one leaves it
+// less to spare, and a step straight from bank to bank delivers a walker.
+pub spec fn Game.fuel(self) -> Int {
+  @fuel_below(place_count) + Walker.all.count(walker => not @is_delivered(walker))
+}
+
+spec fn Game.fuel_below(self, end: Int) -> Int {
+  require first_slab <= end <= place_count
+  claim 0 <= result <= 18 * (end - first_slab)
+  decreases end
+
+  if end == first_slab { 0 } else { @fuel_below(end - 1) + @fuel_in(end - 1) }
+}
+
+spec fn Game.fuel_in(self, slab: Place) -> Int { @ice.thickness[slab] + @spare(slab) }
 
 fn moved(places: Places, step: Step) -> Places {
   claim every slab in first_slab..place_count {

@@ -64,6 +64,8 @@ pub spec fn Web.connects(self, open: Marks, from: Place, to: Place) -> Bool {
 // Marks each place that some chain leads to.
 pub fn Web.reach(self, open: Marks, from: Place) -> Marks {
   claim every to in 0..place_count { result[to] == @connects(open, from, to) }
+  claim never panics
+  claim terminates
 
   var reached: Marks = [false; place_count]
   var found: List<Place> = [from]
@@ -71,12 +73,15 @@ pub fn Web.reach(self, open: Marks, from: Place) -> Marks {
   reached[from] = true
   proof chain_connects(self, open, Chain { places: [from] }, from, from)
   while explored < found.size {
+    decreases place_count - explored
+    invariant found.size == reached.count(is_reached => is_reached)
     invariant 0 <= explored <= found.size and reached[from]
     invariant @is_sound(open, from, reached, found)
     invariant every i in 0..explored { @is_explored(open, reached, found[i]) }
 
     here = found[explored]
     for done, next in @neighbors[here] {
+      invariant found.size == reached.count(is_reached => is_reached)
       invariant explored < found.size and found[explored] == here and reached[from]
       invariant @is_sound(open, from, reached, found)
       invariant every i in 0..explored { @is_explored(open, reached, found[i]) }
