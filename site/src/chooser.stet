@@ -2,7 +2,8 @@
 import widgets/dialog
 import ./bridge { BridgeNumber, Span }
 import ./rival { Skill }
-import ./session { Setup }
+import ./session
+import ./story { Setup }
 
 table manner(skill: Skill) -> Str {
   :gentle   => "mostly minds its own crossing"

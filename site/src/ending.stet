@@ -1,5 +1,6 @@
 // The card that's laid over the picture once nobody can move.
-import ./session { Setup }
+import ./session
+import ./story { Setup }
 import ./words
 
 pub view Ending() {

@@ -173,7 +173,7 @@ pub fn Game.play(edit self, step: Step) -> Bool {
   }
 
   // Every game ends, however it's played, since each step uses up some of a limited fuel.
-  claim if result { 0 <= @fuel() < (old self).fuel() } by { a_step_uses_fuel(old self, self, step) }
+  claim if result { @fuel() < (old self).fuel() } by { a_step_uses_fuel(old self, self, step) }
   claim never panics
   claim terminates
 
@@ -206,6 +206,8 @@ pub spec fn Game.follows(self, before: Game, step: Step) -> Bool {
 // No more steps than this can still be taken. A step off a slab thins it, a step onto one leaves it
 // less to spare, and a step straight from bank to bank delivers a walker.
 pub spec fn Game.fuel(self) -> Int {
+  claim 0 <= result <= 18 * (place_count - first_slab) + walker_count
+
   @fuel_below(place_count) + Walker.all.count(walker => not @is_delivered(walker))
 }
 

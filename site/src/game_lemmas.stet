@@ -24,7 +24,7 @@ proof fn a_step_uses_fuel(before: Game, after: Game, step: Step) {
     after.is_delivered(walker) or not before.is_delivered(walker)
   }
 
-  claim 0 <= after.fuel() < before.fuel()
+  claim after.fuel() < before.fuel()
 
   fuel_falls(before, after, left, place_count)
   fuel_falls(before, after, step.to, place_count)

@@ -14,6 +14,7 @@ pub type Outcome {
   pub readonly stranded: List<Walker>,
 }
   claim @before.allows(@step) and @after.follows(@before, @step)
+  claim @after.fuel() < @before.fuel()
   claim every place in 0..place_count { @drifted.has(place) == cuts_off(@before, @step, place) }
   claim every walker: Walker {
     stood = if walker == @step.walker { @step.to } else { @before.place(walker) }
@@ -88,15 +89,4 @@ pub fn Outcome.is_costly(self) -> Bool {
   claim result == (strands_own or cuts_off(@before, @step, @step.to))
 
   @rescued.has(@step.walker) or @stranded.any(walker => walker.side == @step.walker.side)
-}
-
-// Plays the steps in order, as far as the first that isn't allowed.
-pub fn replay(start: Game, steps: [Step]) -> List<Outcome> {
-  var story = List<Outcome>()
-  for step in steps {
-    outcome = outcome_of(story.last()?.after else start, step) else break
-    story.push(outcome)
-  }
-
-  story
 }

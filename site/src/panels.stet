@@ -44,7 +44,10 @@ fn prompt() -> Text {
   }
 
   if not session.notice.is_empty() { return session.notice }
-  if session.story.last() is some(outcome) { return words.describe(session.setup.span, outcome) }
+  if session.story.outcomes.last() is some(outcome) {
+    return words.describe(session.setup.span, outcome)
+  }
+
   "Get more weight to the far bank than the page does. Pick a walker, then a ringed slab. Leaving a slab melts it by the walker's weight."
 }
 
@@ -87,11 +90,11 @@ view Choice(outcome: Outcome) {
 pub view Logbook() {
   <section class="logbook">
     <h2>"Logbook"</h2>
-    if session.story.is_empty() {
+    if session.story.outcomes.is_empty() {
       <p class="muted">"Nobody has set foot on the ice yet."</p>
     } else {
       <ol reversed tabindex="0" aria-label="Steps, latest first">
-        for i, outcome in reverse session.story key i {
+        for i, outcome in reverse session.story.outcomes key i {
           <li class={outcome.step.walker.side.name}>
             {words.describe(session.setup.span, outcome)}
           </li>

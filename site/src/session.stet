@@ -1,17 +1,16 @@
 // The game that's being played, and whose move it is. The person leads the west.
 import json { Json }
 import storage
-import ./bridge { BridgeNumber, Span, build }
-import ./game { Game, Step }
+import ./bridge { BridgeNumber }
+import ./game { Step }
 import ./motion { Motion }
-import ./outcome { Outcome, outcome_of, replay }
+import ./outcome { Outcome, outcome_of }
 import ./rival { Skill }
 import ./sound
+import ./story { Setup, Story, replay }
 import ./walkers { Side, Walker }
 import ./web { Place }
 import ./words
-
-pub data Setup is Json { span: Span = :strait, number: BridgeNumber = 373, skill: Skill = :gentle }
 
 // Only the steps are saved, and they're played again by the rules when the page opens.
 data Saved is Json { setup: Setup = Setup {}, steps: List<Step> = [] }
@@ -21,9 +20,8 @@ const thinking_time = 150ms
 live saved = storage.slot("crossing", Saved {})
 
 // Each tab plays its own game, and the one that changed last is the one that's kept.
-pub var setup = @saved.value.setup
-live start = Game(build(@setup.span, @setup.number))
-pub var story = replay(@start, @saved.value.steps)
+pub var story = replay(@saved.value.setup, @saved.value.steps)
+pub live setup = @story.setup
 
 // The answer to something that the person tried, such as a step onto thin ice.
 pub var notice = ""
@@ -33,15 +31,19 @@ pub var hint: Step? = none
 var is_finishing = false
 var step_began = Clock.monotonic()
 
-pub live game = @story.last()?.after else @start
+pub live game = @story.game()
 
 // A side's turn lasts until its step has played out.
-pub live turn: Side? = if play_out.running { @story.last()?.step.walker.side } else { @game.turn() }
+pub live turn: Side? = if play_out.running {
+  @story.outcomes.last()?.step.walker.side
+} else {
+  @game.turn()
+}
+
 pub live is_your_move = @turn == Side.west and not play_out.running and not @is_finishing
 pub live is_over = @turn is none
 
-live your_last_step = @story.find_last_where(outcome => outcome.step.walker.side == :west)
-pub live can_undo = @your_last_step is not none
+pub live can_undo = @story.outcomes.any(outcome => outcome.step.walker.side == :west)
 
 // When the walker who was chosen can't go on, the heaviest one who can takes over.
 pub live chosen: Walker = if @game.status(@preferred) == :walking {
@@ -66,27 +68,26 @@ pub live can_finish = @is_your_move and not @game.can_move(:east)
 pub fn random_number() -> BridgeNumber { 1 + Random.below(9999) }
 
 pub fn begin(next: Setup) {
-  @setup = next
+  @story = Story(next)
   @preferred = :west_hauler
-  rewind_to(0)
+  note_rewind()
 }
 
 // Takes back the person's last step, and all that the page has done since.
 pub fn undo() {
-  last = @your_last_step else return
-  @preferred = @story[last].step.walker
-  rewind_to(last)
+  undone = @story.undo() else return
+  @preferred = undone.walker
+  note_rewind()
 }
 
-fn rewind_to(step_count: Size) {
+fn note_rewind() {
   play_out.stop()
   @is_finishing = false
-  @story.truncate(step_count)
   note_change()
 }
 
 fn note_change() {
-  @saved.set(Saved { setup: @setup, steps: @story.map(outcome => outcome.step) })
+  @saved.set(Saved { setup: @setup, steps: @story.steps() })
   @hint = none
   @notice = ""
   @aim = none
@@ -131,8 +132,8 @@ pub fn step_to(to: Place) {
 }
 
 fn take_step(step: Step) {
-  outcome = outcome_of(@game, step) else panic("the step isn't allowed")
-  @story.push(outcome)
+  if not @story.play(step) { panic("the step isn't allowed") }
+  outcome = @story.outcomes[@story.outcomes.size - 1]
   note_change()
   sound.accompany(outcome)
   play_out(outcome)
@@ -148,7 +149,7 @@ action play_out(outcome: Outcome) {
 // The step that's playing out now, if there is one.
 pub fn current_motion() -> Motion? {
   if not play_out.running { return none }
-  Motion { outcome: try @story.last(), elapsed: Clock.monotonic() - @step_began }
+  Motion { outcome: try @story.outcomes.last(), elapsed: Clock.monotonic() - @step_began }
 }
 
 task play_for_the_page {

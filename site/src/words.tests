@@ -1,4 +1,4 @@
-import ./outcome { outcome_of, replay }
+import ./outcome { outcome_of }
 import ./sketch { ice_of, played }
 
 // In the Narrows, places 2 to 6 are called A1, A2, A3, B1 and B2.
@@ -45,11 +45,6 @@ test "the verdict puts the winner's weight first" {
   expect verdict(played(ice, [(:west_hauler, 2), (:west_hauler, 1)])) == "You win, 3 to 0"
   lost = played(ice, [(:west_scout, 2), (:east_porter, 2), (:west_scout, 1), (:east_porter, 0)])
   expect verdict(lost) == "The page wins, 2 to 1"
-}
-
-test "a replay stops at a step that isn't allowed" {
-  (west, east) = (Step { walker: :west_scout, to: 2 }, Step { walker: :east_scout, to: 2 })
-  expect replay(Game(ice_of([3], [[0, 2, 1]])), [west, west, east]).size == 1
 }
 
 test "several walkers share a sentence, one for each side" {

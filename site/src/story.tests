@@ -1,0 +1,16 @@
+// On the first bridge, places 2 and 26 are A1 and G4, beside the two banks.
+const west = Step { walker: :west_scout, to: 2 }
+const east = Step { walker: :east_scout, to: 26 }
+const back = Step { walker: :west_scout, to: 0 }
+
+test "a replay stops at a step that isn't allowed" {
+  expect replay(Setup {}, [west, west, east]).steps() == [west]
+  expect replay(Setup {}, [west, east, back]).steps() == [west, east, back]
+}
+
+test "Undo goes back one of the west's steps at a time, as far as the start" {
+  var story = replay(Setup {}, [west, east, back])
+  expect story.undo() == back and story.steps() == [west, east]
+  expect story.undo() == west and story == Story(Setup {})
+  expect story.undo() is none
+}
