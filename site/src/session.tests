@@ -1,5 +1,7 @@
-import test_tabs { css, wait }
-import ./tabs { heading, logbook, open_page, set_out, walk }
+import random { Rng }
+import test_tabs { BrowserTab, becomes_true, css, wait }
+import ./bridge { Span }
+import ./tabs { heading, logbook, open_page, pick, set_out, walk }
 
 with test_tabs
 
@@ -89,4 +91,65 @@ test "an old save still opens as the game that it was" {
   expect logbook(tab).size == 32 and tab.texts(css(".ending h2")) == ["You win, 6 to 5"]
   expect tab.attribute(css("canvas"), "aria-label")
     == "The ice bridge. A2 is 1 thick. A3 is 1 thick. B2 is 1 thick. E1 is 1 thick."
+}
+
+type Act = step | undo | reload | new_crossing
+
+// Does the same thing on the page and in a story that the test keeps.
+fn act_out(act: Act, tab: BrowserTab, edit told: Story, edit rng: Rng) {
+  match act {
+    :step => {
+      step = rng.choice(told.game().steps()) else return
+      pick(tab, step.walker.title)
+      tab.click("To {words.place_name(told.setup.span, step.to)}")
+      expect told.play(step)
+    }
+    :undo => {
+      expect tab.is_disabled("Undo") == (told.undo() is none)
+      tab.press("u")
+    }
+    :reload => tab.reload()
+    :new_crossing => {
+      told =
+        Story(Setup { span: Span.all[rng.below(3)], number: rng.between(1, 9999), skill: :wily })
+      set_out(tab, told.setup.span.name, told.setup.number, skill: "wily")
+    }
+  }
+}
+
+fn await_reply(tab: BrowserTab, edit told: Story) {
+  while told.game().turn() == Side.east {
+    expect told.play(rival.choose(told.game(), told.setup.skill) else panic("it has no step"))
+  }
+
+  expect becomes_true(20s, () => heading(tab) == "Your move")
+}
+
+fn expect_shown(tab: BrowserTab, told: Story) {
+  Setup { span, number, skill } = told.setup
+  expect tab.texts(css(".setup")) == ["{span.title} · No. {number} · {skill.title} rival"]
+  expect logbook(tab) == told.outcomes.map(outcome => words.describe(span, outcome)).reversed()
+  expect tab.attribute(css("canvas"), "aria-label")
+    == "The ice bridge. {words.survey(span, told.game())}"
+}
+
+test "the page keeps to its story through any two acts in a row, and a reload" {
+  set_time_limit(120s)
+  first = each(Act.all)
+  tab = open_page()
+  var told = Story(Setup {}), rng = random.new(Int(first))
+  for second in Act.all {
+    act_out(:step, tab, edit told, edit rng)
+    await_reply(tab, edit told)
+    act_out(first, tab, edit told, edit rng)
+
+    // Any other act comes while a first step is still playing out.
+    if second == :step { await_reply(tab, edit told) }
+    act_out(second, tab, edit told, edit rng)
+    expect_shown(tab, told)
+    await_reply(tab, edit told)
+    expect_shown(tab, told)
+    tab.reload()
+    expect_shown(tab, told)
+  }
 }
