@@ -5,9 +5,12 @@ import ./chooser { Chooser }
 import ./ending { Ending }
 import ./guide { Guide }
 import ./panels { Logbook, Party, Turn }
+import ./pen { CanvasLettering, Lettering }
 import ./session
 import ./sound
 import ./walkers { Walker }
+
+with Lettering = CanvasLettering {}
 
 type Shortcut = pick(Walker) | next_step | hint | undo | new_crossing
 

@@ -1,7 +1,7 @@
 // On the first bridge, the columns are 128 apart from x = 216, and A1 to A4 are 114 apart from
 // y = 185.
 import test_tabs { BrowserTab, css, wait }
-import ./tabs { logbook, open_page, point, press, prompt, walk }
+import ./tabs { before_the_rescue, logbook, open_page, point, press, prompt, resume, set_out, walk }
 
 with test_tabs
 
@@ -79,6 +79,64 @@ test "the canvas shows a walker on its slab, and the slab thinner or gone once i
 
   // The neck to B1 goes when the slab does.
   expect (color(tab, 280.0, (y + 242.0) / 2.0) == "#a9d6e8") == (after > 0)
+}
+
+// Reads a slab's thickness from the deepest of the layers in its edge.
+fn layers(tab: BrowserTab, x: F64, y: F64) -> Int {
+  shades: List<Text> = [
+    "#5aabd3", "#318cb9", "#3a9acb", "#297499", "#2e83ad", "#205b79", "#256b8d", "#184359",
+    "#1d526d",
+  ]
+  found = List.filled_by(24, i => color(tab, x, y + 26.0 + 2.0 * F64(i)))
+  (found.filter_map(seen => shades.find(seen)).max() else -1) + 1
+}
+
+// Which points of a numeral-sized patch are dark.
+fn ink(tab: BrowserTab, x: F64, y: F64) -> List<Bool> {
+  scale = tab.bounding_box(css("canvas")).width / 1200.0
+  List.filled_by(77, i => {
+    (across, down) = (2.0 * F64(i % 7 - 3), 2.0 * F64(i / 7 - 5))
+    tab.color_at(css("canvas"), (x + across) * scale, (y + down) * scale).g < 110
+  })
+}
+
+fn has_ink(patch: [Bool]) -> Bool { 5 <= patch.count(is_dark => is_dark) <= 65 }
+
+fn difference(a: [Bool], b: [Bool]) -> Int {
+  List.filled_by(a.size, i => a[i] != b[i]).count(differs => differs)
+}
+
+// picture.tests reads what the text says. These two see that it shows, whatever the font.
+test "6, 7 and 8 can be told apart, by their layers and by their numerals" {
+  set_time_limit(120s)
+  tab = open_page()
+  set_out(tab, "narrows", 1751)
+  tab.hover(css("h1"))
+  wait(1s)
+  thick_slabs = [(600.0, 356.0), (408.0, 280.0), (984.0, 204.0)]  // These are C2, B1 and E1.
+  expect thick_slabs.map(((x, y)) => layers(tab, x, y)) == [6, 7, 8]
+
+  numerals = thick_slabs.map(((x, y)) => ink(tab, x, y + 5.0))
+  expect numerals.all(numeral => has_ink(numeral))
+  for (x, y, thickness) in [(792.0, 432.0, 7), (216.0, 508.0, 8)] {
+    twin = ink(tab, x, y + 5.0)
+    expect [6, 7, 8].min_by(units => difference(twin, numerals[units - 6])) == thickness
+  }
+}
+
+test "a ridden slab's numerals and its tags show over everything else" {
+  set_time_limit(120s)
+  tab = open_page()
+  resume(tab, before_the_rescue())
+  tab.hover("To D1")
+  wait(1s)
+
+  // D2 is at (792, 432).
+  expect has_ink(ink(tab, 778.0, 446.0)) and has_ink(ink(tab, 806.0, 446.0))
+  for (y, shade) in [(370.0, "#ffb3ba"), (468.0, "#ffe066")] {
+    strip = List.filled_by(40, i => color(tab, 772.0 + F64(i), y))
+    expect strip.has(shade) and strip.any(seen => seen < "#80")
+  }
 }
 
 test "a hint doesn't hide why a step was refused" {

@@ -61,12 +61,12 @@ pub fn draw_surface(pen: Pen, slab: Slab, radius: F64, thickness: Int) {
 }
 
 // A slab with riders also shows what will be left of it when they've gone.
-pub fn draw_numbers(pen: Pen, slab: Slab, radius: F64, thickness: Int, spare: Int) {
+pub fn draw_numbers(pen: Pen, slab: Slab, center: Point, radius: F64, thickness: Int, spare: Int) {
   if spare == thickness {
-    label(pen, "{thickness}", Point(0.0, 5.0), 26, "#0c2f4d")
-    label(pen, slab.name(), Point(0.0, -15.0), 11, "#0c2f4db0")
+    label(pen, "{thickness}", center.plus(0.0, 5.0), 26, "#0c2f4d")
+    label(pen, slab.name(), center.plus(0.0, -15.0), 11, "#0c2f4db0")
   } else {
-    label(pen, "{thickness}→{spare}", Point(0.0, radius * 0.27), 18, "#0c2f4d")
+    label(pen, "{thickness}→{spare}", center.plus(0.0, radius * 0.27), 18, "#0c2f4d")
   }
 }
 

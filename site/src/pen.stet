@@ -52,7 +52,18 @@ pub fn label(pen: Pen, text: Str, center: Point, size: Int, color: Str) {
   pen.text_align = :center
   pen.text_baseline = :middle
   pen.fill_style = color
-  pen.fill_text(text, center.x, center.y)
+  Lettering.write(pen, text, center)
+}
+
+// A canvas keeps only pixels, so its text goes through a port, where a test can read it.
+pub port Lettering {
+  write(pen: Pen, text: Str, center: Point)
+}
+
+pub data CanvasLettering {}
+
+pub CanvasLettering is Lettering {
+  fn write(self, pen: Pen, text: Str, center: Point) { pen.fill_text(text, center.x, center.y) }
 }
 
 // Draws with the origin moved to a point, and then puts the pen back as it was.

@@ -155,9 +155,8 @@ fn draw_surfaces(pen: Pen, scene: Scene) {
   for slab in scene.stage.slabs {
     thickness = scene.game.ice.thickness[slab.place]
     if thickness == 0 { continue }
-    placed(pen, scene.stage.center(slab.place), 1.0, () => {
-      floes.draw_surface(pen, slab, radius, thickness)
-      floes.draw_numbers(pen, slab, radius, thickness, scene.game.spare(slab.place))
-    })
+    center = scene.stage.center(slab.place)
+    placed(pen, center, 1.0, () => floes.draw_surface(pen, slab, radius, thickness))
+    floes.draw_numbers(pen, slab, center, radius, thickness, scene.game.spare(slab.place))
   }
 }

@@ -1,7 +1,7 @@
 import random { Rng }
 import test_tabs { BrowserTab, becomes_true, css, wait }
 import ./bridge { Span }
-import ./tabs { heading, logbook, open_page, pick, set_out, walk }
+import ./tabs { first_save, heading, logbook, open_page, pick, set_out, walk }
 
 with test_tabs
 
@@ -80,9 +80,6 @@ test "the game goes on when nothing can be saved" {
   walk(tab, "A3")
   expect logbook(tab).size == 2
 }
-
-// The page's first version wrote this, at the end of a game.
-const first_save: [u8] = embed "golden/first-save.json"
 
 test "an old save still opens as the game that it was" {
   tab = open_page()

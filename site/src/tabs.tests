@@ -1,5 +1,8 @@
 // Helpers for the page tests.
+import json { Json }
 import test_tabs { BrowserTab, css, open_blank_tab, wait }
+import ./game { Step }
+import ./story { Setup, Story, replay }
 
 // Few frames are drawn, so that whole games are quick.
 pub fn open_page(width: Int = 1280) -> BrowserTab {
@@ -16,6 +19,24 @@ pub fn set_out(tab: BrowserTab, span: Str, number: Int, skill: Str = "gentle") {
   tab.type("Rival", skill)
   tab.type(css("dialog input"), "{number}")
   tab.click("Set out")
+}
+
+data Save is Json { setup: Setup, steps: List<Step> }
+
+// The page's first version wrote this, at the end of a game.
+pub const first_save: [u8] = embed "golden/first-save.json"
+
+// That game with three steps to go. The person's Scout is on C2, which alone holds D2 to the bridge,
+// and the page's Scout is stranded on D2.
+pub fn before_the_rescue() -> Story {
+  save = json.try_decode<Save>(first_save.utf8_lossy()) else panic("the save can't be read")
+  replay(save.setup, save.steps[..29])
+}
+
+// Opens the page partway through a game.
+pub fn resume(tab: BrowserTab, story: Story) {
+  tab.store(:local, "crossing", json.encode(Save { setup: story.setup, steps: story.steps() }))
+  tab.reload()
 }
 
 // Takes a step by its button, and waits for the page's reply.

@@ -1,0 +1,112 @@
+// Reads back the text that the page writes on its canvas, and where it goes.
+import test_tabs { BrowserTab, css, wait }
+import ./game { Step }
+import ./pen { Lettering }
+import ./tabs { before_the_rescue, open_page, pick, resume, walk }
+
+with test_tabs, Lettering = UnseenLettering {}
+
+type UnseenLettering {}
+
+UnseenLettering is Lettering {
+  fn write(self, _pen: Pen, _text: Str, _center: Point) {}
+}
+
+data Label { text: Text, center: Point }
+
+// A wait draws a few frames, each of which begins with the same slab's numeral. This is the last.
+fn next_frame() -> List<Label> {
+  earlier = Lettering.write.calls.size
+  wait(100ms)
+  labels = Lettering.write.calls[earlier..].map(call => Label {
+    text: call.args.text,
+    center: call.args.center,
+  })
+
+  start = labels.find_last_where(label => label == labels[0]) else panic("nothing was written")
+  labels[start..]
+}
+
+fn Label.distance(self, point: Point) -> F64 { (@center.x - point.x).hypot(@center.y - point.y) }
+
+// What's written on top of each slab, with its name first.
+fn read_slabs(frame: [Label], stage: Stage) -> List<Text> {
+  stage.slabs.map(slab => {
+    on_top = frame.filter(label => label.distance(stage.center(slab.place)) < 20.0)
+    on_top.sorted_by(label => label.center.y).map(label => label.text).join(" ")
+  })
+}
+
+// Each tag, and what it belongs to: a slab that's straight above or below it, or a walker ashore.
+fn read_tags(frame: [Label], stage: Stage, game: Game) -> Set<Text> {
+  var tags = Set<Text>()
+  for label in frame.filter(label => label.text[0] is 'a'..='z') {
+    slabs = stage.slabs.filter(slab => {
+      center = stage.center(slab.place)
+      (label.center.x - center.x).abs() < 10.0 and label.distance(center) < 70.0
+    })
+
+    walkers = Walker.all.filter(walker => label.distance(spot(stage, game, walker)) < 10.0)
+    owners = slabs.map(slab => slab.name()) + walkers.map(walker => "{walker.name}")
+    tags.add("{owners.join(" or ")}: {label.text}")
+  }
+
+  tags
+}
+
+test "each slab shows its thickness, and what its riders will leave" {
+  set_time_limit(120s)
+  (tab, stage) = (open_page(), Stage(:strait, false))
+  expect read_slabs(next_frame(), stage) == [
+    "A1 3", "A2 4", "A3 5", "A4 1", "B1 4", "B2 2", "B3 7", "C1 3", "C2 2", "C3 3", "C4 4", "D1 3",
+    "D2 5", "D3 3", "E1 4", "E2 3", "E3 2", "E4 3", "F1 7", "F2 2", "F3 4", "G1 1", "G2 5", "G3 4",
+    "G4 3",
+  ]
+  walk(tab, "A3")
+  expect read_slabs(next_frame(), stage)[..7]
+    == ["A1 3", "A2 4", "5→2", "A4 1", "B1 4", "B2 2", "B3 7"]
+  pick(tab, "Porter")
+  walk(tab, "A3")
+  expect read_slabs(next_frame(), stage)[2] == "5→0"
+  walk(tab, "B3")
+  expect read_slabs(next_frame(), stage)[..7]
+    == ["A1 3", "A2 4", "3→0", "A4 1", "B1 4", "B2 2", "7→5"]
+}
+
+test "each walker shows its weight, and so does the ice that it melts" {
+  set_time_limit(120s)
+  tab = open_page()
+  walk(tab, "A3")
+  tab.click("To B3")
+  wait(250ms)
+
+  // These are drawn about an origin of their own.
+  frame = next_frame().filter(label => label.center.x == 0.0)
+  expect frame.map(label => label.text) == ["−3", "1", "2", "3", "1", "2", "3"]
+}
+
+test "tags tell who's stranded, and what a step would strand or set adrift" {
+  set_time_limit(120s)
+  stage = Stage(:narrows, each(false, true))
+  tab = open_page(width: if stage.is_upright { 360 } else { 1280 })
+  var told = before_the_rescue()
+  resume(tab, told)
+  expect read_tags(next_frame(), stage, told.game()) == Set.of(["D2: stranded"])
+  expect read_slabs(next_frame(), stage)
+    == ["", "A2 1", "A3 1", "", "B2 1", "", "1→0", "", "D1 1", "1→0", "E1 1", "E2 1", ""]
+  tab.hover("To B2")
+  expect read_tags(next_frame(), stage, told.game())
+    == Set.of(["D2: stranded", "D2: will drift", "C2: will strand"])
+  tab.hover("To D1")
+  expect read_tags(next_frame(), stage, told.game()) == Set.of(["D2: stranded", "D2: will drift"])
+
+  // Nobody is tagged in the boat, but there's no route from home either.
+  tab.click("To D1")
+  tab.hover(css("h1"))
+  expect told.play(Step { walker: :west_scout, to: 10 })
+  expect read_tags(next_frame(), stage, told.game()).is_empty()
+  wait(4s)
+  expect read_tags(next_frame(), stage, told.game()) == Set.of(["east_scout: stranded"])
+  expect read_slabs(next_frame(), stage)
+    == ["", "A2 1", "A3 1", "", "B2 1", "", "", "", "1→0", "", "E1 1", "E2 1", ""]
+}
