@@ -1,7 +1,9 @@
-// Draws a slab about the origin, and the necks of ice between slabs.
+// Draws a slab about the origin, its numerals, and the necks of ice between slabs.
 import browser
 import math { tau }
 import ./bridge { Slab }
+import ./captions
+import ./game { Game }
 import ./pen { Pen, label, line, oval, placed, polygon, scatter, stroke }
 import ./stage { Point, slant }
 
@@ -60,13 +62,14 @@ pub fn draw_surface(pen: Pen, slab: Slab, radius: F64, thickness: Int) {
   }
 }
 
-// A slab with riders also shows what will be left of it when they've gone.
-pub fn draw_numbers(pen: Pen, slab: Slab, center: Point, radius: F64, thickness: Int, spare: Int) {
-  if spare == thickness {
-    label(pen, "{thickness}", center.plus(0.0, 5.0), 26, "#0c2f4d")
-    label(pen, slab.name(), center.plus(0.0, -15.0), 11, "#0c2f4db0")
+// Riders stand where the name would be, and leave less room for the numerals.
+pub fn draw_numbers(pen: Pen, slab: Slab, center: Point, radius: F64, game: Game) {
+  numerals = captions.numerals(game, slab.place)
+  if captions.has_riders(game, slab.place) {
+    label(pen, numerals, center.plus(0.0, radius * 0.27), 18, "#0c2f4d")
   } else {
-    label(pen, "{thickness}→{spare}", center.plus(0.0, radius * 0.27), 18, "#0c2f4d")
+    label(pen, numerals, center.plus(0.0, 5.0), 26, "#0c2f4d")
+    label(pen, slab.name(), center.plus(0.0, -15.0), 11, "#0c2f4db0")
   }
 }
 

@@ -1,5 +1,6 @@
 // Draws the help that's laid over the ice: where the chosen walker can go, and what would follow.
 import browser
+import ./captions { Tag }
 import ./floes
 import ./game { Game }
 import ./outcome { Outcome }
@@ -53,19 +54,12 @@ pub fn draw_pointer(pen: Pen, stage: Stage, game: Game, walker: Walker, time: F6
   stroke(pen, 1.5, "#1b2540")
 }
 
-// Tags the slabs that a step would set adrift, and the walkers that it would strand.
-pub fn draw_forecast(pen: Pen, stage: Stage, outcome: Outcome) {
-  for slab in outcome.drifted {
-    draw_tag(pen, stage.center(slab).plus(0.0, 36.0), "will drift", "#ffe066")
+pub fn draw_tag(pen: Pen, stage: Stage, game: Game, tag: Tag) {
+  match tag {
+    :stranded(walker) => tag_walker(pen, stage, game, walker, "stranded", "#ffb3ba")
+    :will_strand(walker) => tag_walker(pen, stage, game, walker, "will strand", "#ffe066")
+    :will_drift(slab) => draw_pill(pen, stage.center(slab).plus(0.0, 36.0), "will drift", "#ffe066")
   }
-
-  for walker in outcome.stranded {
-    tag_walker(pen, stage, outcome.before, walker, "will strand", "#ffe066")
-  }
-}
-
-pub fn draw_stranded(pen: Pen, stage: Stage, game: Game, walker: Walker) {
-  tag_walker(pen, stage, game, walker, "stranded", "#ffb3ba")
 }
 
 fn tag_walker(pen: Pen, stage: Stage, game: Game, walker: Walker, text: Str, color: Str) {
@@ -78,10 +72,10 @@ fn tag_walker(pen: Pen, stage: Stage, game: Game, walker: Walker, text: Str, col
     stage.center(place).plus(0.0, -62.0)
   }
 
-  draw_tag(pen, at, text, color)
+  draw_pill(pen, at, text, color)
 }
 
-fn draw_tag(pen: Pen, center: Point, text: Str, color: Str) {
+fn draw_pill(pen: Pen, center: Point, text: Str, color: Str) {
   rounded_box(pen, center, 18.0 + 6.0 * F64(text.size), 16.0, 8.0, color)
   label(pen, text, center.plus(0.0, 0.5), 11, "#131b33")
 }

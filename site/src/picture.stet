@@ -1,5 +1,6 @@
 // Puts a frame together, from the back to the front.
 import browser
+import ./captions
 import ./figures
 import ./floes
 import ./motion { Motion }
@@ -53,17 +54,19 @@ fn draw_plan(pen: Pen, scene: Scene, time: F64) {
 }
 
 fn draw_tags(pen: Pen, scene: Scene, time: F64) {
-  for walker in Walker.all {
-    if scene.game.status(walker) == :stranded and not scene.is_afloat(walker) {
-      marks.draw_stranded(pen, scene.stage, scene.game, walker)
-    }
+  afloat = Walker.all.filter(walker => scene.is_afloat(walker))
+  for tag in captions.standing_tags(scene.game, afloat) {
+    marks.draw_tag(pen, scene.stage, scene.game, tag)
   }
 
   if scene.choices.first() is some(choice) {
     marks.draw_pointer(pen, scene.stage, scene.game, choice.step.walker, time)
   }
 
-  if scene.preview is some(outcome) { marks.draw_forecast(pen, scene.stage, outcome) }
+  outcome = scene.preview else return
+  for tag in captions.forecast_tags(outcome) {
+    marks.draw_tag(pen, scene.stage, outcome.before, tag)
+  }
 }
 
 fn draw_walkers(pen: Pen, scene: Scene, time: F64) {
@@ -157,6 +160,6 @@ fn draw_surfaces(pen: Pen, scene: Scene) {
     if thickness == 0 { continue }
     center = scene.stage.center(slab.place)
     placed(pen, center, 1.0, () => floes.draw_surface(pen, slab, radius, thickness))
-    floes.draw_numbers(pen, slab, center, radius, thickness, scene.game.spare(slab.place))
+    floes.draw_numbers(pen, slab, center, radius, scene.game)
   }
 }

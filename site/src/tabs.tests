@@ -26,8 +26,8 @@ data Save is Json { setup: Setup, steps: List<Step> }
 // The page's first version wrote this, at the end of a game.
 pub const first_save: [u8] = embed "golden/first-save.json"
 
-// That game with three steps to go. The person's Scout is on C2, which alone holds D2 to the bridge,
-// and the page's Scout is stranded on D2.
+// That game with three steps to go. The person's Scout is on C2, which alone holds D2 to the
+// bridge, and the page's Scout is stranded on D2.
 pub fn before_the_rescue() -> Story {
   save = json.try_decode<Save>(first_save.utf8_lossy()) else panic("the save can't be read")
   replay(save.setup, save.steps[..29])
