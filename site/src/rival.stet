@@ -19,13 +19,17 @@ const beyond_any_value = 100_000_000
 data Mind { side: Side, spite: Int }
 data Option { step: Step, after: Game, value: Int }
 
-// It's none only when the game is over.
 pub fn choose(game: Game, skill: Skill) -> Step? {
+  // The page never cheats, and never gives up while the game goes on.
+  claim if result is some(step) { game.allows(step) } else { game.turn() is none }
+
   mind = Mind { side: try game.turn(), spite: skill.spite }
   var best: Step? = none, best_value = -beyond_any_value
-  for option in mind.options(game) {
+  for tried, option in mind.options(game) {
+    invariant if best is some(step) { game.allows(step) } else { tried == 0 }
+
     value = mind.foresee(option, skill.depth - 1, best_value, beyond_any_value)
-    if value > best_value {
+    if best is none or value > best_value {
       best = option.step
       best_value = value
     }
@@ -40,6 +44,9 @@ fn Mind.weigh(self, game: Game) -> Int {
 
 // The steps that look best to the mover come first, which lets the search skip most of the rest.
 fn Mind.options(self, game: Game) -> List<Option> {
+  claim every option in result { game.allows(option.step) }
+  claim result.is_empty() == (game.turn() is none)
+
   var options = List<Option>()
   for step in game.steps() {
     var after = game
