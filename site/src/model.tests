@@ -4,6 +4,7 @@ import ./bridge { BridgeNumber, Span, build }
 import ./game { Game, Status, Step }
 import ./ice { Ice, Thickness }
 import ./outcome { outcome_of }
+import ./outlook { safest_route }
 import ./sketch { ice_of }
 import ./walkers { Side, Walker }
 import ./web { Place }
@@ -116,6 +117,7 @@ fn expect_same_position(game: Game, model: Model) {
   for i, walker in Walker.all {
     expect game.place(walker) == model.places[i]
     expect game.status(walker) == model.status(i)
+    expect_sound_route(game, model, walker)
     for to in 0..32 {
       expect game.allows(Step { walker, to }) == allowed.has((i, to))
     }
@@ -125,6 +127,21 @@ fn expect_same_position(game: Game, model: Model) {
     expect game.score(side) == model.score(i)
     expect (game.leader() == side) == (model.score(i) > model.score(1 - i))
   }
+}
+
+// The dots lead to the far bank over links and slabs that bear the walker, unless it's stranded.
+fn expect_sound_route(game: Game, model: Model, walker: Walker) {
+  i = Int(walker)
+  found = safest_route(game, walker)
+  expect (found is none) == model.is_stranded(i)
+  route = found else return
+  var here = model.places[i]
+  for next in route.places {
+    expect model.links.has((here, next)) and model.bears(next, i)
+    here = next
+  }
+
+  expect here == 1 - homes[i]
 }
 
 // The events that the numbered bridges seldom show.

@@ -41,7 +41,13 @@ fn route_over(spare: Spare, game: Game, walker: Walker) -> Route? {
   risks[start] = 0
   waiting.push_back(start)
   while waiting.pop_front() is some(here) {
+    decreases risks.sum() + waiting.size
+    invariant leads_back(came_from, risks, start)
+
+    spec work_left = risks.sum() + waiting.size
     for next in game.ice.web.neighbors[here] {
+      invariant leads_back(came_from, risks, start) and risks.sum() + waiting.size <= work_left
+
       if spare[next] < walker.weight { continue }
       risk = risks[here] + step_risk(spare[next] - walker.weight)
       if risk < min(risks[next], risks[goal]) {
@@ -53,12 +59,34 @@ fn route_over(spare: Spare, game: Game, walker: Walker) -> Route? {
   }
 
   if risks[goal] == unreached { return none }
-  Route { places: trace_back(came_from, start, goal), risk: risks[goal] }
+  Route { places: trace_back(came_from, risks, start, goal), risk: risks[goal] }
 }
 
-fn trace_back(came_from: [Place], start: Place, goal: Place) -> List<Place> {
+// Each place that has been reached, but for the start, was reached from a safer one.
+spec fn leads_back(
+  came_from: [Place; place_count],
+  risks: [Int; place_count],
+  start: Place,
+) -> Bool {
+  every place in 0..place_count {
+    0 <= risks[place] <= unreached
+      and (place == start or risks[place] == unreached or risks[came_from[place]] < risks[place])
+  }
+}
+
+fn trace_back(
+  came_from: [Place; place_count],
+  _risks: [Int; place_count],
+  start: Place,
+  goal: Place,
+) -> List<Place> {
+  proved require leads_back(came_from, _risks, start) and _risks[goal] < unreached
+
   var places = List<Place>(), place = goal
   while place != start {
+    decreases _risks[place]
+    invariant _risks[place] < unreached
+
     places.push(place)
     place = came_from[place]
   }

@@ -22,6 +22,7 @@ data Option { step: Step, after: Game, value: Int }
 pub fn choose(game: Game, skill: Skill) -> Step? {
   // The page never cheats, and never gives up while the game goes on.
   claim if result is some(step) { game.allows(step) } else { game.turn() is none }
+  claim terminates
 
   mind = Mind { side: try game.turn(), spite: skill.spite }
   var best: Step? = none, best_value = -beyond_any_value
@@ -64,6 +65,9 @@ fn Mind.options(self, game: Game) -> List<Option> {
 
 // This is an alpha-beta search. The mind is already sure of `floor`, and its opponent of `ceiling`.
 fn Mind.foresee(self, option: Option, depth: Int, floor: Int, ceiling: Int) -> Int {
+  require depth >= 0
+  decreases depth
+
   if depth == 0 { return option.value }
   replies = @options(option.after)
   if replies.is_empty() { return option.value }
