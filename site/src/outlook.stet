@@ -41,7 +41,10 @@ fn route_over(spare: Spare, game: Game, walker: Walker) -> Route? {
   risks[start] = 0
   waiting.push_back(start)
   while waiting.pop_front() is some(here) {
+    // A place only joins the queue when its risk falls.
     decreases risks.sum() + waiting.size
+
+    // This is why tracing back can't go round in a circle.
     invariant leads_back(came_from, risks, start)
 
     spec work_left = risks.sum() + waiting.size
