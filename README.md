@@ -25,29 +25,58 @@ SPEC.md leaves the rest open, and this is what was decided:
 - A walker may step backward, even onto its own bank. One that has crossed stays there.
 - A stranded walker stays put. If its slab then drifts, it goes home, and walks again if there's a route from there.
 - Each tab plays its own game, and the one that changed last is kept.
+- A water and a number always give the same bridge, in later versions too, since a save holds only its setup and steps. A new kind of bridge needs a new water.
 
 ## What's proved
 
-These hold for every bridge and every step, whichever side takes it. The claims are in web.stet, ice.stet and game.stet.
+**The rules,** for any ice and every step, whichever side takes it (walkers, web, ice and game):
 
 - The four rules above. A step changes no other ice and moves nobody else, and one that's refused changes nothing.
+- Each side has one walker of each weight. A game starts on the ice that it's given, with everyone at home, and you go first if you can move.
+- A slab's load is the total weight of those on it. Nobody stands on open water, or on a slab that's thinner than its load.
+- A step is allowed just when it's that side's turn, the walker has a route and hasn't crossed, and one link leads to a place that bears it as well as those who are there. The steps that are listed are just the allowed ones.
 - The search behind drifting and stranding finds a place if, and only if, some chain leads to it.
-- Nobody stands on open water, or on a slab that's too thin for all who are on it.
-- A slab never has more to spare than it had, so waiting can't open a route for a stranded walker.
-- A walker who has crossed is never taken back.
+- A slab never has more to spare than it had, and a stranded walker stays stranded unless a boat moves it. A walker who has crossed is never taken back.
 - A side moves twice running only if the other can't move. The game is over just when nobody is walking, and until then there's always a step to take.
+- Every game ends, however it's played. Listing the steps or taking one never hangs or panics.
 
-The proofs are about calls that return. They take as given the short definitions of a slab's load and of an allowed step, which are only tested.
+**What the page declares** (outcome and captions):
+
+- A step's outcome lists just the slabs that it cuts off, the riders on those, and the walkers that it newly strands. Previews, animation and the logbook all work from outcomes, which no other file can make or alter.
+- A step counts as costly just when it strands one of the mover's party, or sets the mover adrift.
+- A slab's numerals are its thickness and, if it has riders, that less their weight.
+- The "stranded" tags are for just the stranded walkers, leaving out any in a boat. The "will drift" and "will strand" tags are for just what the step would do.
+
+These proofs stop at the lists and the numerals' text. Wording the lists, choosing the step to preview, telling who's in a boat, and drawing are only tested.
+
+**The session's story** (story):
+
+- It's always a chain of allowed steps from the bridge of its own water and number, whatever a handler does and whatever a save holds. It never has more than 546 steps, which is far more than a real game takes.
+- Undo removes your last step and all that followed, and nothing else. A new story has no steps.
+- A replay keeps the steps as far as the first that isn't allowed. Replaying a story's own setup and steps gives that story back.
+
+These are about calls that return, and take the bridge builder as given. That each button makes the right call, and that the setup and steps get to storage and back, is only tested.
+
+**The page's player** (rival and outlook): its search ends, and gives an allowed step unless the game is over. That goes for hints too. That it never panics is only tested.
+
+## What's checked as it runs
+
+- A save that can't be read, or has a number out of range, gives a fresh game.
+- A step that isn't allowed is refused by the story. If the session should ever try one, that handler panics and the game stays as it was.
+- Outside the rules, an index or a sum that the compiler couldn't prove safe is guarded.
 
 ## What's only tested
 
-- Whole games end, and agree step by step with a separate model of the rules. The steps that are offered are the ones allowed.
-- Both sides face the same bridge. Any one walker can cross a new one, but not all six.
-- The page's player keeps to the rules, spoils a route when that pays, and wins more at a higher skill. It's a search a few steps deep, so neither it nor a hint is sure to be best.
-- The dotted "safest route", which trades a route's length against how thin its ice is.
-- What the page shows and does: the canvas's slabs, links and walkers, the previews, the logbook, the score, Undo and saving.
+- Random games agree with a separate model, which has its own rules for melting, drifting, stranding, turns, allowed steps and the score. They're played on numbered bridges, and on small, odd ones where rescues are common.
+- On all 29,997 bridges, the builder ends, both sides face the same ice, and no slab starts loose. Any one walker can cross, but not all six.
+- Checksums pin all of those bridges as they were first published, and a save from the first version still opens as the same game. The checksums run as native code, and `stet test --js site/src/bridge.tests` runs them as JavaScript.
+- The page's player spoils a route when that pays, and wins more at a higher skill. It's a search a few steps deep, so neither it nor a hint is sure to be best.
+- The dotted "safest route" follows links that bear the walker to the far bank. It trades a route's length against how thin its ice is.
+- In a few positions, the canvas writes the right numerals and tags in the right places. Its pixels show that they're visible, that 6, 7 and 8 differ, and where slabs, links and walkers are.
+- The page follows its story through any two of a step, Undo, a reload and a new crossing.
+- The previews, the logbook's words, the score, the keys and saving.
 
-The numerals and tags on the canvas were checked only by eye, and nobody has listened to the sound.
+The scenery and the rings were checked only by eye, and nobody has listened to the sound.
 
 ## The code
 
@@ -55,12 +84,12 @@ It's all in site/src.
 
 | Part | Files |
 |-|-|
-| The rules | web, ice, walkers, game |
+| The rules | web, ice, walkers, game, game_lemmas |
 | Bridges, and the page's player | bridge, outlook, rival |
-| What a step did, and its words | outcome, words |
+| What a step did, and its words | outcome, words, captions |
 | Where things are, and how they move | stage, spots, motion |
 | Drawing | picture, scenery, floes, figures, marks, pen |
-| State | session, sound |
+| State | story, session, sound |
 | Views | app, board, panels, chooser, ending, guide |
 
 The page uses Stet's look, icons, dialog and shortcuts. It leaves out extra/undo, since the list of steps that's logged and saved is already the history. It leaves out toasts and tooltips too, since previews and refusals share one status line, which never covers the ice.
