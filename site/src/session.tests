@@ -150,3 +150,12 @@ test "the page keeps to its story through any two acts in a row, and a reload" {
     expect_shown(tab, told)
   }
 }
+
+test "a reload keeps a tab's game, though another tab has begun a new one" {
+  (first, second) = (open_page(), open_page())
+  walk(first, "A1")
+  set_out(second, "sound", 5)
+  first.reload()
+  expect first.texts(css(".setup")) == ["The Strait · No. 373 · Gentle rival"]
+  expect logbook(first).size == 2
+}
