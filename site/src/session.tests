@@ -159,3 +159,26 @@ test "a reload keeps a tab's game, though another tab has begun a new one" {
   expect first.texts(css(".setup")) == ["The Strait · No. 373 · Gentle rival"]
   expect logbook(first).size == 2
 }
+
+test "whatever two tabs do, each reloads its own game, and a new tab opens the last to change" {
+  set_time_limit(120s)
+  act = each(Act.all)
+  var rng = random.new(Int(act)), told = Story(Setup {})
+  first = open_page()
+  act_out(:step, first, edit told, edit rng)
+  await_reply(first, edit told)
+
+  // The second tab has a game to lose before anything has been done in it.
+  both = [first, open_page()]
+  var stories = [told, told]
+  for (i, next) in [(0, act), (1, Act.all[rng.below(4)]), (1, act), (0, Act.all[rng.below(4)])] {
+    before = stories[i]
+    act_out(next, both[i], edit stories[i], edit rng)
+    await_reply(both[i], edit stories[i])
+    if stories[i] != before { told = stories[i] }
+    both[1 - i].reload()
+    for j, tab in both { expect_shown(tab, stories[j]) }
+  }
+
+  expect_shown(open_page(), told)
+}
