@@ -24,7 +24,7 @@ SPEC.md leaves the rest open, and this is what was decided:
 - Walkers may share a slab that's at least as thick as their total weight. What its riders will melt is already spoken for, so a route counts only the ice that's to spare.
 - A walker may step backward, even onto its own bank. One that has crossed stays there.
 - A stranded walker stays put. If its slab then drifts, it goes home, and walks again if there's a route from there.
-- Each tab plays its own game, and the one that changed last is kept.
+- Each tab plays its own game, and keeps it through a reload. A new tab opens the game that changed last, so that's the only one that outlasts its tab.
 - A water and a number always give the same bridge, in later versions too, since a save holds only its setup and steps. A new kind of bridge needs a new water.
 
 ## What's proved
@@ -73,7 +73,7 @@ These are about calls that return, and take the bridge builder as given. That ea
 - The page's player spoils a route when that pays, and wins more at a higher skill. It's a search a few steps deep, so neither it nor a hint is sure to be best.
 - The dotted "safest route" follows links that bear the walker to the far bank. It trades a route's length against how thin its ice is.
 - In a few positions, the canvas writes the right numerals and tags in the right places. Its pixels show that they're visible, that 6, 7 and 8 differ, and where slabs, links and walkers are.
-- The page follows its story through any two of a step, Undo, a reload and a new crossing.
+- The page follows its story through any two of a step, Undo, a reload and a new crossing. Two tabs each follow their own.
 - The previews, the logbook's words, the score, the keys and saving.
 
 The scenery and the rings were checked only by eye, and nobody has listened to the sound.

@@ -126,8 +126,7 @@ test "6, 7 and 8 can be told apart, by their layers and by their numerals" {
 
 test "a ridden slab's numerals and its tags show over everything else" {
   set_time_limit(120s)
-  tab = open_page()
-  resume(tab, before_the_rescue())
+  tab = resume(before_the_rescue())
   tab.hover("To D1")
   wait(1s)
 

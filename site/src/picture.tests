@@ -88,9 +88,8 @@ test "each walker shows its weight, and so does the ice that it melts" {
 test "tags tell who's stranded, and what a step would strand or set adrift" {
   set_time_limit(120s)
   stage = Stage(:narrows, each(false, true))
-  tab = open_page(width: if stage.is_upright { 360 } else { 1280 })
   var told = before_the_rescue()
-  resume(tab, told)
+  tab = resume(told, width: if stage.is_upright { 360 } else { 1280 })
   expect read_tags(next_frame(), stage, told.game()) == Set.of(["D2: stranded"])
   expect read_slabs(next_frame(), stage)
     == ["", "A2 1", "A3 1", "", "B2 1", "", "1→0", "", "D1 1", "1→0", "E1 1", "E2 1", ""]

@@ -17,10 +17,12 @@ data Saved is Json { setup: Setup = Setup {}, steps: List<Step> = [] }
 
 const thinking_time = 150ms
 
-live saved = storage.slot("crossing", Saved {})
+// Each tab keeps its own game, and a new tab opens the one that changed last.
+live own_save = storage.slot("own-crossing", Saved {}, area: :session)
+live latest_save = storage.slot("crossing", Saved {})
+live saved = @own_save.found else @latest_save.value
 
-// Each tab plays its own game, and the one that changed last is the one that's kept.
-pub var story = replay(@saved.value.setup, @saved.value.steps)
+pub var story = replay(@saved.setup, @saved.steps)
 pub live setup = @story.setup
 
 // The answer to something that the person tried, such as a step onto thin ice.
@@ -87,10 +89,18 @@ fn note_rewind() {
 }
 
 fn note_change() {
-  @saved.set(Saved { setup: @setup, steps: @story.steps() })
+  @own_save.set(to_save())
+  @latest_save.set(to_save())
   @hint = none
   @notice = ""
   @aim = none
+}
+
+fn to_save() -> Saved { Saved { setup: @setup, steps: @story.steps() } }
+
+// Another tab may replace the latest save before anything has changed in this one.
+task keep_the_opened_game {
+  if @own_save.found is none { @own_save.set(to_save()) }
 }
 
 pub fn choose(walker: Walker) {

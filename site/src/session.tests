@@ -51,17 +51,13 @@ test "after a reload, the page takes the turn that it was owed" {
 }
 
 test "a damaged save, or one that cheats, gives a fresh game" {
-  tab = open_page()
-  tab.store(
-    :local,
-    "crossing",
-    each(
+  tab = open_page(
+    save: each(
       "[",
       `{"steps":[{"walker":"west_hauler","to":1}]}`,
       `{"steps":[{"walker":"west_hauler","to":99}]}`,
-    ),
+    )
   )
-  tab.reload()
   expect logbook(tab).is_empty() and heading(tab) == "Your move"
 }
 
@@ -82,9 +78,7 @@ test "the game goes on when nothing can be saved" {
 }
 
 test "an old save still opens as the game that it was" {
-  tab = open_page()
-  tab.store(:local, "crossing", first_save.utf8())
-  tab.reload()
+  tab = open_page(save: first_save.utf8())
   expect logbook(tab).size == 32 and tab.texts(css(".ending h2")) == ["You win, 6 to 5"]
   expect tab.attribute(css("canvas"), "aria-label")
     == "The ice bridge. A2 is 1 thick. A3 is 1 thick. B2 is 1 thick. E1 is 1 thick."

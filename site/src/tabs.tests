@@ -5,8 +5,9 @@ import ./game { Step }
 import ./story { Setup, Story, replay }
 
 // Few frames are drawn, so that whole games are quick.
-pub fn open_page(width: Int = 1280) -> BrowserTab {
+pub fn open_page(width: Int = 1280, save: Str? = none) -> BrowserTab {
   tab = open_blank_tab()
+  if save is not none { tab.store(:local, "crossing", save) }
   tab.resize(width, 900)
   tab.set_frame_rate(1)
   tab.visit("/")
@@ -34,9 +35,8 @@ pub fn before_the_rescue() -> Story {
 }
 
 // Opens the page partway through a game.
-pub fn resume(tab: BrowserTab, story: Story) {
-  tab.store(:local, "crossing", json.encode(Save { setup: story.setup, steps: story.steps() }))
-  tab.reload()
+pub fn resume(story: Story, width: Int = 1280) -> BrowserTab {
+  open_page(width: width, save: json.encode(Save { setup: story.setup, steps: story.steps() }))
 }
 
 // Takes a step by its button, and waits for the page's reply.
