@@ -48,6 +48,14 @@ test "a hint names a step without taking it, and goes once a step is taken" {
   expect prompt(tab).starts_with("The page's ")
 }
 
+test "after a hint, Enter doesn't take the step that was looked at before it" {
+  tab = open_page()
+  for key in ["s", "h"] { tab.press(key) }
+  expect prompt(tab).starts_with("Hint: Your Hauler steps to A3.")
+  tab.press("enter")
+  expect logbook(tab)[0].starts_with("Your Hauler steps to A3.")
+}
+
 // Both Haulers and both Porters cross, and then the person's Scout takes the ice that the page's
 // Scout needed.
 fn strand_the_scout(tab: BrowserTab) {
