@@ -1,0 +1,60 @@
+// The keys, the pointer and a hint can each ask for a preview, and there's room for only one.
+import test_tabs { BrowserTab, css }
+import ./tabs { before_the_rescue, open_page, point, prompt, resume }
+
+with test_tabs
+
+type Glance = next_step | hint | scout | hauler | over_button | over_slab | over_sky
+
+fn glance(tab: BrowserTab, kind: Glance, slab: Str, x: F64, y: F64) {
+  match kind {
+    :next_step => tab.press("s")
+    :hint => tab.press("h")
+    :scout => tab.press("1")
+    :hauler => tab.press("3")
+    :over_button => tab.hover("To {slab}")
+    :over_slab => point(tab, x, y)
+    :over_sky => point(tab, 600.0, 20.0)
+  }
+
+  // Enter would take the step whose button has the focus.
+  walker = tab.texts(css(".walker[aria-pressed=true] b"))[0]
+  for button in tab.texts(css(".choice:focus")) {
+    expect prompt(tab).contains(": Your {walker} steps to {button[3..]}.")
+  }
+
+  if kind == :next_step { expect tab.count(css(".choice:focus")) == 1 }
+  if kind == :hint { expect prompt(tab).starts_with("Hint: ") }
+  if kind == :over_slab {
+    expect prompt(tab).contains(": Your {walker} steps to {slab}.")
+  }
+
+  if kind is :over_slab | :over_sky {
+    expect tab.is_visible(css(".pointing")) == (kind == :over_slab)
+  }
+}
+
+test "after any two glances, Enter and a click would do just what's shown" {
+  set_time_limit(120s)
+
+  // Before the rescue the Hauler is across, so picking it brings a notice.
+  (tab, slab, x, y) = if each(true, false) {
+    (open_page(), "A2", 216.0, 299.0)
+  } else {
+    (resume(before_the_rescue()), "B2", 408.0, 432.0)
+  }
+
+  for first in Glance.all {
+    for second in Glance.all {
+      for kind in [Glance.next_step, first, second] { glance(tab, kind, slab, x, y) }
+    }
+  }
+}
+
+test "a pointer that strays over nothing leaves the keys their step" {
+  tab = open_page()
+  tab.press("s")
+  point(tab, 600.0, 20.0)
+  tab.hover(css("h1"))
+  expect tab.is_focused("To A1") and prompt(tab) == "If you go there: Your Hauler steps to A1."
+}
