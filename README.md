@@ -74,6 +74,7 @@ These are about calls that return, and take the bridge builder as given. That ea
 - The dotted "safest route" follows links that bear the walker to the far bank. It trades a route's length against how thin its ice is.
 - In a few positions, the canvas writes the right numerals and tags in the right places. Its pixels show that they're visible, that 6, 7 and 8 differ, and where slabs, links and walkers are.
 - The page follows its story through any two of a step, Undo, a reload and a new crossing. Two tabs each follow their own.
+- Whatever mix of keys, pointing and hints came before, Enter takes no step but the one that's previewed.
 - The previews, the logbook's words, the score, the keys and saving.
 
 The scenery and the rings were checked only by eye, and nobody has listened to the sound.

@@ -69,16 +69,16 @@ pub view Board() {
   fn hover(event: PointerEvent) {
     target = target_of(event)
     @is_on_walker = target is some(:walker(_))
-    session.aim_at(if target is some(:place(place)) { place } else { none })
+    session.point_at(if target is some(:place(place)) { place } else { none })
   }
 
   // The buttons below the canvas do all of this for the keyboard.
   <div
     role="presentation"
-    class.pointing={@is_on_walker or session.preview is not none}
+    class.pointing={@is_on_walker or session.pointed_choice is not none}
     on.click={pick_or_step(event)}
     on.pointermove={hover(event)}
-    on.pointerleave={session.aim_at(none)}
+    on.pointerleave={session.point_at(none)}
   >
     <canvas
       role="img"

@@ -59,8 +59,20 @@ fn heading() -> Text {
   }
 }
 
+// Enter takes the step whose button has the focus, so that has to be the step that's shown.
+task keep_focus_with_preview {
+  restart on session.preview?.step
+
+  await next_draw()
+  if not Window.find(".choice", "").any(((_, has_focus)) => has_focus) { return }
+  match session.choices.find_where(choice => choice.step == session.preview?.step) {
+    some(shown) => Window.focus_match(".choice", shown)
+    none => Window.focus("turn")
+  }
+}
+
 pub view Turn() {
-  <section class="turn" tabindex="-1">
+  <section id="turn" class="turn" tabindex="-1">
     <h2>{heading()}</h2>
     <div class="choices">
       for choice in session.choices key choice.step.to { <Choice outcome={choice}/> }
@@ -78,10 +90,10 @@ view Choice(outcome: Outcome) {
     class="small choice"
     class.costly={outcome.is_costly()}
     on.click={session.step_to(outcome.step.to)}
-    on.pointerenter={session.aim_at(outcome.step.to)}
-    on.pointerleave={session.aim_at(none)}
-    on.focus={session.aim_at(outcome.step.to)}
-    on.blur={session.aim_at(none)}
+    on.pointerenter={session.point_at(outcome.step.to)}
+    on.pointerleave={session.point_at(none)}
+    on.focus={session.focus_on(outcome.step.to)}
+    on.blur={session.focus_on(none)}
   >
     "To {words.place_name(session.setup.span, outcome.step.to)}"
   </button>

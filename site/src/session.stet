@@ -28,7 +28,8 @@ pub live setup = @story.setup
 // The answer to something that the person tried, such as a step onto thin ice.
 pub var notice = ""
 var preferred = Walker.west_hauler
-var aim: Place? = none
+var pointed: Place? = none
+var focused: Place? = none
 pub var hint: Step? = none
 var is_finishing = false
 var step_began = Clock.monotonic()
@@ -61,7 +62,10 @@ pub live choices: List<Outcome> = if @is_your_move {
   []
 }
 
-pub live preview: Outcome? = @choices.first_where(choice => choice.step.to == @aim)
+pub live pointed_choice: Outcome? = @choices.first_where(choice => choice.step.to == @pointed)
+
+pub live preview: Outcome? = @pointed_choice
+  else @choices.first_where(choice => choice.step.to == @focused)
   else @choices.first_where(choice => choice.step == @hint)
 
 // Once the page can't move, the person may leave the rest of the walk to it.
@@ -93,7 +97,7 @@ fn note_change() {
   @latest_save.set(to_save())
   @hint = none
   @notice = ""
-  @aim = none
+  look_away()
 }
 
 fn to_save() -> Saved { Saved { setup: @setup, steps: @story.steps() } }
@@ -111,7 +115,7 @@ pub fn choose(walker: Walker) {
     explain(words.why_idle(@game, walker))
   }
 
-  @aim = none
+  look_away()
 }
 
 // A hint would be shown in place of the notice, so it goes.
@@ -120,7 +124,18 @@ fn explain(reason: Str) {
   @hint = none
 }
 
-pub fn aim_at(place: Place?) { @aim = place }
+pub fn point_at(place: Place?) { @pointed = place }
+
+// The keys take over from a pointer that's at rest.
+pub fn focus_on(place: Place?) {
+  @focused = place
+  if place is not none and place != @pointed { @pointed = none }
+}
+
+fn look_away() {
+  @pointed = none
+  @focused = none
+}
 
 pub fn give_hint() {
   if not @is_your_move { return }
