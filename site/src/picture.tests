@@ -2,6 +2,7 @@
 import test_tabs { BrowserTab, css, wait }
 import ./game { Step }
 import ./pen { Lettering }
+import ./story { Setup, replay }
 import ./tabs { before_the_rescue, open_page, pick, resume, walk }
 
 with test_tabs, Lettering = UnseenLettering {}
@@ -29,6 +30,9 @@ fn next_frame() -> List<Label> {
 
 fn Label.distance(self, point: Point) -> F64 { (@center.x - point.x).hypot(@center.y - point.y) }
 
+// Names, numerals and weights all have a digit.
+fn is_tag(label: Label) -> Bool { not label.text.bytes.any(byte => byte.is_digit()) }
+
 // What's written on top of each slab, with its name first.
 fn read_slabs(frame: [Label], stage: Stage) -> List<Text> {
   stage.slabs.map(slab => {
@@ -40,7 +44,7 @@ fn read_slabs(frame: [Label], stage: Stage) -> List<Text> {
 // Each tag, and what it belongs to: a slab that's straight above or below it, or a walker ashore.
 fn read_tags(frame: [Label], stage: Stage, game: Game) -> Set<Text> {
   var tags = Set<Text>()
-  for label in frame.filter(label => label.text[0] is 'a'..='z') {
+  for label in frame.filter(label => is_tag(label)) {
     slabs = stage.slabs.filter(slab => {
       center = stage.center(slab.place)
       (label.center.x - center.x).abs() < 10.0 and label.distance(center) < 70.0
@@ -108,4 +112,19 @@ test "tags tell who's stranded, and what a step would strand or set adrift" {
   expect read_tags(next_frame(), stage, told.game()) == Set.of(["east_scout: stranded"])
   expect read_slabs(next_frame(), stage)
     == ["", "A2 1", "A3 1", "", "B2 1", "", "", "", "1→0", "", "E1 1", "E2 1", ""]
+}
+
+test "on a shared slab, the tag is on the walker who's stranded" {
+  stage = Stage(:strait, false)
+  told = replay(Setup { number: 95 }, [
+    Step { walker: :west_porter, to: 3 }, Step { walker: :east_hauler, to: 25 },
+    Step { walker: :west_hauler, to: 3 }, Step { walker: :east_porter, to: 23 },
+  ])
+  game = told.game()
+  expect (game.status(:west_porter), game.status(:west_hauler)) == (:walking, :stranded)
+
+  _ = resume(told)
+  (porter, hauler) = (spot(stage, game, :west_porter), spot(stage, game, :west_hauler))
+  tags = next_frame().filter(label => is_tag(label) and label.distance(hauler) < 70.0)
+  expect tags.size == 1 and tags[0].distance(hauler) < tags[0].distance(porter)
 }
