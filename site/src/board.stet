@@ -1,6 +1,7 @@
 // The canvas, and what pointing at it does.
 import browser
-import ./picture { Scene }
+import ./picture
+import ./scene { Scene }
 import ./session
 import ./spots { Target, target_at }
 import ./stage { Point, Stage }

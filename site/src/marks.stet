@@ -1,13 +1,13 @@
 // Draws the help that's laid over the ice: where the chosen walker can go, and what would follow.
 import browser
-import ./captions { Tag }
 import ./floes
 import ./game { Game }
 import ./outcome { Outcome }
 import ./outlook { safest_route }
 import ./pen { Pen, label, line, placed, polygon, rounded_box, stroke, trace_path }
+import ./pills { Pill, pill_height }
 import ./scenery { shoreline, side_color }
-import ./spots { spot, stature }
+import ./spots { pointer_tip }
 import ./stage { Point, Stage }
 import ./walkers { Walker }
 import ./web { is_bank, west_bank }
@@ -49,33 +49,13 @@ pub fn draw_ring(pen: Pen, stage: Stage, choice: Outcome, is_aimed_at: Bool) {
 }
 
 pub fn draw_pointer(pen: Pen, stage: Stage, game: Game, walker: Walker, time: F64) {
-  tip = spot(stage, game, walker).plus(0.0, -50.0 * stature(walker) + 2.0 * (time * 4.0).sin())
+  tip = pointer_tip(stage, game, walker).plus(0.0, 2.0 * (time * 4.0).sin())
   polygon(pen, [tip, tip.plus(-8.0, -10.0), tip.plus(8.0, -10.0), tip], "#ffe066")
   stroke(pen, 1.5, "#1b2540")
 }
 
-pub fn draw_tag(pen: Pen, stage: Stage, game: Game, tag: Tag) {
-  match tag {
-    :stranded(walker) => tag_walker(pen, stage, game, walker, "stranded", "#ffb3ba")
-    :will_strand(walker) => tag_walker(pen, stage, game, walker, "will strand", "#ffe066")
-    :will_drift(slab) => draw_pill(pen, stage.center(slab).plus(0.0, 36.0), "will drift", "#ffe066")
-  }
-}
-
-fn tag_walker(pen: Pen, stage: Stage, game: Game, walker: Walker, text: Str, color: Str) {
-  place = game.place(walker)
-
-  // Those who share a slab share a tag too, since there's no room for one each.
-  at = if is_bank(place) {
-    spot(stage, game, walker).plus(0.0, 2.0)
-  } else {
-    stage.center(place).plus(0.0, -62.0)
-  }
-
-  draw_pill(pen, at, text, color)
-}
-
-fn draw_pill(pen: Pen, center: Point, text: Str, color: Str) {
-  rounded_box(pen, center, 18.0 + 6.0 * F64(text.size), 16.0, 8.0, color)
-  label(pen, text, center.plus(0.0, 0.5), 11, "#131b33")
+pub fn draw_pill(pen: Pen, pill: Pill) {
+  color = if pill.tag is :stranded(_) { "#ffb3ba" } else { "#ffe066" }
+  rounded_box(pen, pill.center, pill.width(), pill_height, 8.0, color)
+  label(pen, pill.text, pill.center.plus(0.0, 0.5), 11, "#131b33")
 }

@@ -1,31 +1,17 @@
 // Puts a frame together, from the back to the front.
 import browser
-import ./captions
 import ./figures
 import ./floes
 import ./motion { Motion }
 import ./marks
-import ./outcome { Outcome }
-import ./spots { spot }
 import ./game { Game }
 import ./pen { Pen, placed }
+import ./pills
+import ./scene { Scene }
 import ./scenery
 import ./stage { Point, Stage }
 import ./web { is_bank, place_count }
 import ./walkers { Side, Walker }
-
-// While there's a motion, `game` is how things will stand once it's over.
-pub data Scene {
-  stage: Stage,
-  game: Game,
-  choices: List<Outcome>,
-  preview: Outcome?,
-  motion: Motion?,
-}
-
-fn Scene.is_afloat(self, walker: Walker) -> Bool {
-  @motion is some(motion) and motion.outcome.rescued.has(walker)
-}
 
 pub fn draw(pen: Pen, scene: Scene, time: F64) {
   pen.line_cap = :round
@@ -54,24 +40,15 @@ fn draw_plan(pen: Pen, scene: Scene, time: F64) {
 }
 
 fn draw_tags(pen: Pen, scene: Scene, time: F64) {
-  afloat = Walker.all.filter(walker => scene.is_afloat(walker))
-  for tag in captions.standing_tags(scene.game, afloat) {
-    marks.draw_tag(pen, scene.stage, scene.game, tag)
-  }
-
   if scene.choices.first() is some(choice) {
     marks.draw_pointer(pen, scene.stage, scene.game, choice.step.walker, time)
   }
 
-  outcome = scene.preview else return
-  for tag in captions.forecast_tags(outcome) {
-    marks.draw_tag(pen, scene.stage, outcome.before, tag)
-  }
+  for pill in pills.lay_out(scene) { marks.draw_pill(pen, pill) }
 }
 
 fn draw_walkers(pen: Pen, scene: Scene, time: F64) {
   for walker in Walker.all {
-    feet = scene.motion?.feet(scene.stage, walker) else spot(scene.stage, scene.game, walker)
     stride = if scene.motion is some(motion) and motion.outcome.step.walker == walker {
       2.0 * motion.walked()
     } else {
@@ -80,7 +57,7 @@ fn draw_walkers(pen: Pen, scene: Scene, time: F64) {
 
     placed(
       pen,
-      feet,
+      scene.feet(walker),
       1.0,
       () => figures.draw_walker(pen, walker, scene.game.status(walker), stride, time),
     )

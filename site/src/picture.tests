@@ -2,6 +2,7 @@
 import test_tabs { BrowserTab, css, wait }
 import ./game { Step }
 import ./pen { Lettering }
+import ./spots { spot }
 import ./story { Setup, replay }
 import ./tabs { before_the_rescue, open_page, pick, resume, walk }
 

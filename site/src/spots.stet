@@ -18,6 +18,11 @@ pub fn spot(stage: Stage, game: Game, walker: Walker) -> Point {
   stage.center(place).plus(position * min(38.0, 96.0 / F64(riders.size)), -1.0)
 }
 
+// The pointer hangs over the chosen walker's head.
+pub fn pointer_tip(stage: Stage, game: Game, walker: Walker) -> Point {
+  spot(stage, game, walker).plus(0.0, -50.0 * stature(walker))
+}
+
 // Each walker has a spot of its own on both banks. Arrivals stand between those who live there.
 fn bank_spot(stage: Stage, bank: Place, walker: Walker) -> Point {
   arrived = if bank == walker.side.goal { 1.0 } else { 0.0 }

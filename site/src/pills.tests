@@ -1,0 +1,87 @@
+import random
+import ./bridge { BridgeNumber, Span, build }
+import ./game { Game }
+import ./motion { Motion }
+import ./outcome { outcome_of }
+import ./spots { pointer_tip }
+import ./stage { Stage }
+
+data Patch { center: Point, width: F64, height: F64 }
+
+fn Patch.overlaps(self, other: Patch) -> Bool {
+  2.0 * (@center.x - other.center.x).abs() < @width + other.width
+    and 2.0 * (@center.y - other.center.y).abs() < @height + other.height
+}
+
+// The middle of the chosen walker's pointer, and the ink of each slab's numerals.
+fn kept_clear(scene: Scene, chosen: Walker) -> List<Patch> {
+  tip = pointer_tip(scene.stage, scene.game, chosen)
+  var patches: List<Patch> = [Patch { center: tip.plus(0.0, -5.0), width: 16.0, height: 8.0 }]
+  for slab in scene.stage.slabs {
+    center = scene.stage.center(slab.place)
+    patches.push(
+      if captions.has_riders(scene.game, slab.place) {
+        Patch { center: center.plus(0.0, 0.27 * scene.stage.radius()), width: 44.0, height: 14.0 }
+      } else {
+        Patch { center: center.plus(0.0, 5.0), width: 20.0, height: 22.0 }
+      }
+    )
+  }
+
+  patches
+}
+
+fn expect_readable(scene: Scene, chosen: Walker) {
+  var taken = kept_clear(scene, chosen)
+  for pill in lay_out(scene) {
+    patch = Patch { center: pill.center, width: pill.width(), height: pill_height }
+    expect taken.filter(other => other.overlaps(patch)) == []
+    taken.push(patch)
+
+    owner = owner_of(pill) else continue
+    expect Walker.all.filter(walker => is_by(scene, patch, walker, owner)) == [owner]
+  }
+}
+
+fn owner_of(pill: Pill) -> Walker? {
+  if pill.tag is :stranded(walker) | :will_strand(walker) { walker } else { none }
+}
+
+// Whether the patch is over or under this walker, who's in the same place as the tag's owner.
+fn is_by(scene: Scene, patch: Patch, walker: Walker, owner: Walker) -> Bool {
+  scene.game.place(walker) == scene.game.place(owner) and patch.overlaps(Patch {
+    center: scene.feet(walker).plus(0.0, -30.0),
+    width: 16.0,
+    height: 70.0,
+  })
+}
+
+test "each tag is by its own walker and no other, and hides no tag, numeral or pointer" (
+  span: Span,
+  number: BridgeNumber,
+  is_upright: Bool,
+  seed: u16,
+) {
+  stage = Stage(span, is_upright)
+  var game = Game(build(span, number)), rng = random.new(seed)
+  loop {
+    choices = game.steps().filter_map(step => outcome_of(game, step))
+    for choice in choices {
+      expect_readable(
+        Scene { stage, game, choices: [], preview: choice, motion: none },
+        choice.step.walker,
+      )
+    }
+
+    outcome = rng.choice(choices) else return
+    game = outcome.after
+
+    // A tag keeps with its walker while a step plays out, too.
+    moving = Motion { outcome, elapsed: Duration.from_ms(rng.below(600)) }
+    scene = Scene { stage, game, choices: [], preview: none, motion: moving }
+    for pill in lay_out(scene) {
+      owner = owner_of(pill) else continue
+      expect is_by(scene, Patch { center: pill.center, width: 0.0, height: 0.0 }, owner, owner)
+    }
+  }
+}
