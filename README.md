@@ -72,6 +72,7 @@ These are about calls that return, and take the bridge builder as given. That ea
 - Checksums pin all of those bridges as they were first published, and a save from the first version still opens as the same game. The checksums run as native code, and `stet test --js site/src/bridge.tests` runs them as JavaScript.
 - The page's player spoils a route when that pays, and wins more at a higher skill. It's a search a few steps deep, so neither it nor a hint is sure to be best.
 - The dotted "safest route" follows links that bear the walker to the far bank. It trades a route's length against how thin its ice is.
+- In random games, each tag is at its own walker's feet, and covers no other tag, numeral or pointer. On a shared slab it's a sign: × for "stranded", and ! for "will strand".
 - In a few positions, the canvas writes the right numerals and tags in the right places. Its pixels show that they're visible, that 6, 7 and 8 differ, and where slabs, links and walkers are.
 - The page follows its story through any two of a step, Undo, a reload and a new crossing. Two tabs each follow their own.
 - Whatever mix of keys, pointing and hints came before, Enter takes no step but the one that's previewed.
@@ -88,7 +89,7 @@ It's all in site/src.
 | The rules | web, ice, walkers, game, game_lemmas |
 | Bridges, and the page's player | bridge, outlook, rival |
 | What a step did, and its words | outcome, words, captions |
-| Where things are, and how they move | stage, spots, motion |
+| Where things are, and how they move | stage, spots, motion, scene, pills |
 | Drawing | picture, scenery, floes, figures, marks, pen |
 | State | story, session, sound |
 | Views | app, board, panels, chooser, ending, guide |

@@ -132,7 +132,7 @@ test "a ridden slab's numerals and its tags show over everything else" {
 
   // D2 is at (792, 432).
   expect has_ink(ink(tab, 778.0, 446.0)) and has_ink(ink(tab, 806.0, 446.0))
-  for (y, shade) in [(370.0, "#ffb3ba"), (468.0, "#ffe066")] {
+  for (y, shade) in [(428.0, "#ffb3ba"), (468.0, "#ffe066")] {
     strip = List.filled_by(40, i => color(tab, 772.0 + F64(i), y))
     expect strip.has(shade) and strip.any(seen => seen < "#80")
   }

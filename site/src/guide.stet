@@ -22,7 +22,7 @@ pub view Guide(children: view()) {
       </li>
       <li>
         <b>"Watch the marks. "</b>
-        "The dots are your walker's safest route. A broken red ring is a step that strands one of your own, or sets the walker adrift."
+        "The dots are your walker's safest route. A broken red ring is a step that strands one of your own, or sets the walker adrift. On a shared slab, × is a walker who's stranded, and ! one who will be."
       </li>
     </ul>
     children()

@@ -57,5 +57,5 @@ pub fn draw_pointer(pen: Pen, stage: Stage, game: Game, walker: Walker, time: F6
 pub fn draw_pill(pen: Pen, pill: Pill) {
   color = if pill.tag is :stranded(_) { "#ffb3ba" } else { "#ffe066" }
   rounded_box(pen, pill.center, pill.width(), pill_height, 8.0, color)
-  label(pen, pill.text, pill.center.plus(0.0, 0.5), 11, "#131b33")
+  label(pen, pill.text, pill.center.plus(0.0, 0.5), if pill.is_sign() { 14 } else { 11 }, "#131b33")
 }

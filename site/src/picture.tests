@@ -42,15 +42,12 @@ fn read_slabs(frame: [Label], stage: Stage) -> List<Text> {
   })
 }
 
-// Each tag, and what it belongs to: a slab that's straight above or below it, or a walker ashore.
+// Each tag, and what it belongs to: the walker who stands on it, or the slab just above it.
 fn read_tags(frame: [Label], stage: Stage, game: Game) -> Set<Text> {
   var tags = Set<Text>()
   for label in frame.filter(label => is_tag(label)) {
-    slabs = stage.slabs.filter(slab => {
-      center = stage.center(slab.place)
-      (label.center.x - center.x).abs() < 10.0 and label.distance(center) < 70.0
-    })
-
+    slabs =
+      stage.slabs.filter(slab => label.distance(stage.center(slab.place).plus(0.0, 36.0)) < 10.0)
     walkers = Walker.all.filter(walker => label.distance(spot(stage, game, walker)) < 10.0)
     owners = slabs.map(slab => slab.name()) + walkers.map(walker => "{walker.name}")
     tags.add("{owners.join(" or ")}: {label.text}")
@@ -95,14 +92,15 @@ test "tags tell who's stranded, and what a step would strand or set adrift" {
   stage = Stage(:narrows, each(false, true))
   var told = before_the_rescue()
   tab = resume(told, width: if stage.is_upright { 360 } else { 1280 })
-  expect read_tags(next_frame(), stage, told.game()) == Set.of(["D2: stranded"])
+  expect read_tags(next_frame(), stage, told.game()) == Set.of(["east_scout: stranded"])
   expect read_slabs(next_frame(), stage)
-    == ["", "A2 1", "A3 1", "", "B2 1", "", "1→0", "", "D1 1", "1→0", "E1 1", "E2 1", ""]
+    == ["", "A2 1", "A3 1", "", "B2 1", "", "1→0", "", "D1 1", "stranded 1→0", "E1 1", "E2 1", ""]
   tab.hover("To B2")
   expect read_tags(next_frame(), stage, told.game())
-    == Set.of(["D2: stranded", "D2: will drift", "C2: will strand"])
+    == Set.of(["east_scout: stranded", "D2: will drift", "west_scout: will strand"])
   tab.hover("To D1")
-  expect read_tags(next_frame(), stage, told.game()) == Set.of(["D2: stranded", "D2: will drift"])
+  expect read_tags(next_frame(), stage, told.game())
+    == Set.of(["east_scout: stranded", "D2: will drift"])
 
   // Nobody is tagged in the boat, but there's no route from home either.
   tab.click("To D1")
@@ -128,4 +126,5 @@ test "on a shared slab, the tag is on the walker who's stranded" {
   (porter, hauler) = (spot(stage, game, :west_porter), spot(stage, game, :west_hauler))
   tags = next_frame().filter(label => is_tag(label) and label.distance(hauler) < 70.0)
   expect tags.size == 1 and tags[0].distance(hauler) < tags[0].distance(porter)
+  expect read_tags(next_frame(), stage, game).has("west_hauler: ×")
 }

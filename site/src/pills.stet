@@ -1,7 +1,6 @@
 // Where each tag goes, and what's written on it.
 import ./captions { Tag }
 import ./scene { Scene }
-import ./spots { spot }
 import ./stage { Point }
 import ./walkers { Walker }
 import ./web { is_bank }
@@ -10,32 +9,32 @@ pub data Pill { tag: Tag, text: Text, center: Point }
 
 pub const pill_height = 16.0
 
-pub fn Pill.width(self) -> F64 { 18.0 + 6.0 * F64(@text.size) }
+pub fn Pill.is_sign(self) -> Bool { @text.char_count() == 1 }
+
+pub fn Pill.width(self) -> F64 {
+  if @is_sign() { pill_height } else { 18.0 + 6.0 * F64(@text.size) }
+}
 
 pub fn lay_out(scene: Scene) -> List<Pill> {
   afloat = Walker.all.filter(walker => scene.is_afloat(walker))
   var tags = captions.standing_tags(scene.game, afloat)
   if scene.preview is some(outcome) { tags.append(captions.forecast_tags(outcome)) }
-  tags.map(tag => match tag {
-    :stranded(walker) => on_walker(scene, tag, walker, "stranded")
-    :will_strand(walker) => on_walker(scene, tag, walker, "will strand")
-    :will_drift(slab) => Pill {
-      tag,
-      text: "will drift",
-      center: scene.stage.center(slab).plus(0.0, 36.0),
-    }
-  })
+  tags.map(tag => pill_of(scene, tag))
 }
 
-fn on_walker(scene: Scene, tag: Tag, walker: Walker, text: Str) -> Pill {
-  place = scene.game.place(walker)
-
-  // Those who share a slab share a tag too, since there's no room for one each.
-  center = if is_bank(place) {
-    spot(scene.stage, scene.game, walker).plus(0.0, 2.0)
-  } else {
-    scene.stage.center(place).plus(0.0, -62.0)
+fn pill_of(scene: Scene, tag: Tag) -> Pill {
+  (text, center) = match tag {
+    :stranded(walker) => at_feet(scene, walker, "stranded", "×")
+    :will_strand(walker) => at_feet(scene, walker, "will strand", "!")
+    :will_drift(slab) => ("will drift", scene.stage.center(slab).plus(0.0, 36.0))
   }
 
   Pill { tag, text, center }
+}
+
+// On a shared slab, words would reach under the next walker too, so there's just a sign.
+fn at_feet(scene: Scene, walker: Walker, words: Str, sign: Str) -> (Str, Point) {
+  place = scene.game.place(walker)
+  has_room = is_bank(place) or Walker.all.count(other => scene.game.place(other) == place) == 1
+  (if has_room { words } else { sign }, scene.feet(walker).plus(0.0, -3.0))
 }

@@ -37,6 +37,9 @@ fn expect_readable(scene: Scene, chosen: Walker) {
     patch = Patch { center: pill.center, width: pill.width(), height: pill_height }
     expect taken.filter(other => other.overlaps(patch)) == []
     taken.push(patch)
+    expect (pill.tag, pill.text[..]) is (:stranded(_), "stranded" | "×")
+      | (:will_strand(_), "will strand" | "!")
+      | (:will_drift(_), "will drift")
 
     owner = owner_of(pill) else continue
     expect Walker.all.filter(walker => is_by(scene, patch, walker, owner)) == [owner]

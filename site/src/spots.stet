@@ -23,7 +23,8 @@ pub fn pointer_tip(stage: Stage, game: Game, walker: Walker) -> Point {
   spot(stage, game, walker).plus(0.0, -50.0 * stature(walker))
 }
 
-// Each walker has a spot of its own on both banks. Arrivals stand between those who live there.
+// Each walker has a spot of its own on both banks. Arrivals stand between those who live there,
+// clear of their tags.
 fn bank_spot(stage: Stage, bank: Place, walker: Walker) -> Point {
   arrived = if bank == walker.side.goal { 1.0 } else { 0.0 }
   rank = 2.0 * F64(walker.weight - 1) + arrived
@@ -31,7 +32,7 @@ fn bank_spot(stage: Stage, bank: Place, walker: Walker) -> Point {
     return stage.ashore(bank, 46.0, -140.0 + 68.0 * rank).plus(0.0, 24.0)
   }
 
-  stage.ashore(bank, 44.0 + 42.0 * arrived, -100.0 + 62.0 * rank)
+  stage.ashore(bank, 44.0 + 52.0 * arrived, -100.0 + 62.0 * rank)
 }
 
 // Only the person's own walkers can be picked, so a press on any other reaches the slab beneath.
