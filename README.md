@@ -40,14 +40,14 @@ SPEC.md leaves the rest open, and this is what was decided:
 - A side moves twice running only if the other can't move. The game is over just when nobody is walking, and until then there's always a step to take.
 - Every game ends, however it's played. Listing the steps or taking one never hangs or panics.
 
-**What the page declares** (outcome and captions):
+**What the page declares** (outcome, captions, scene and pills):
 
 - A step's outcome lists just the slabs that it cuts off, the riders on those, and the walkers that it newly strands. Previews, animation and the logbook all work from outcomes, which no other file can make or alter.
 - A step counts as costly just when it strands one of the mover's party, or sets the mover adrift.
 - A slab's numerals are its thickness and, if it has riders, that less their weight.
 - The "stranded" tags are for just the stranded walkers, leaving out any in a boat. The "will drift" and "will strand" tags are for just what the step would do.
 
-These proofs stop at the lists and the numerals' text. Wording the lists, choosing the step to preview, telling who's in a boat, and drawing are only tested.
+These proofs stop at the lists and the numerals' text. Wording the lists, choosing the step to preview or play out, and placing and drawing the tags are only tested.
 
 **The session's story** (story):
 

@@ -16,6 +16,19 @@ pub fn Pill.width(self) -> F64 {
 }
 
 pub fn lay_out(scene: Scene) -> List<Pill> {
+  claim every tag: Tag {
+    is_standing = tag is :stranded(walker)
+      and scene.game.status(walker) == :stranded
+      and not scene.is_afloat(walker)
+    is_forecast = scene.preview is some(outcome) and captions.forecast_tags(outcome).has(tag)
+    result.any(pill => pill.tag == tag) == (is_standing or is_forecast)
+  }
+
+  // Whatever the rule above says, nobody who still has a route is tagged as stranded.
+  claim every pill in result {
+    if pill.tag is :stranded(walker) { not scene.game.has_route(walker) }
+  }
+
   afloat = Walker.all.filter(walker => scene.is_afloat(walker))
   var tags = captions.standing_tags(scene.game, afloat)
   if scene.preview is some(outcome) { tags.append(captions.forecast_tags(outcome)) }

@@ -1,7 +1,7 @@
 // What one frame shows.
 import ./game { Game }
 import ./motion { Motion }
-import ./outcome { Outcome }
+import ./outcome { Outcome, cuts_off }
 import ./spots { spot }
 import ./stage { Point, Stage }
 import ./walkers { Walker }
@@ -16,6 +16,10 @@ pub data Scene {
 }
 
 pub fn Scene.is_afloat(self, walker: Walker) -> Bool {
+  claim result
+    == (@motion is some(moving)
+      and cuts_off(moving.outcome.before, moving.outcome.step, moving.outcome.stood(walker)))
+
   @motion is some(motion) and motion.outcome.rescued.has(walker)
 }
 
