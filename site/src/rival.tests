@@ -1,4 +1,6 @@
+import random
 import ./bridge { BridgeNumber, Span, build }
+import ./outcome { outcome_of }
 import ./sketch { ice_of, played }
 
 fn match_up(span: Span, number: BridgeNumber, west: Skill, east: Skill) -> Game {
@@ -30,4 +32,28 @@ test "a higher skill wins more often, even when it moves second" {
   (lower, higher) = each((Skill.gentle, Skill.wily), (Skill.wily, Skill.ruthless))
   winners = List.filled_by(20, i => match_up(:narrows, i + 1, lower, higher).leader())
   expect winners.count(side => side == Side.east) > winners.count(side => side == Side.west)
+}
+
+// Tries every line of play, and skips nothing.
+fn plain_value(mind: Mind, before: Game, step: Step, depth: Int) -> Int {
+  game = outcome_of(before, step)?.after else panic("the step isn't allowed")
+  if depth == 1 { return mind.weigh(game) }
+  values = game.steps().map(reply => plain_value(mind, game, reply, depth - 1))
+  (if game.turn() == mind.side { values.max() } else { values.min() }) else mind.weigh(game)
+}
+
+test "its search finds as good a step as one that skips nothing" (
+  number: BridgeNumber,
+  skill: Skill,
+  seed: u16,
+) {
+  set_time_limit(120s)
+  var game = Game(build(:narrows, number)), rng = random.new(seed)
+  for _ in 0..rng.below(12) {
+    if rng.choice(game.steps()) is some(step) { expect game.play(step) }
+  }
+
+  mind = Mind { side: game.turn() else return, spite: skill.spite }
+  expect choose(game, skill).map(step => plain_value(mind, game, step, skill.depth))
+    == game.steps().map(step => plain_value(mind, game, step, skill.depth)).max()
 }
