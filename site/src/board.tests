@@ -144,3 +144,24 @@ test "a hint doesn't hide why a step was refused" {
   press(tab, 600.0, 356.0)
   expect prompt(tab).ends_with("can't reach D2 in one step.")
 }
+
+// Which of the two rings' colors are found at a slab's rim, in the Narrows.
+fn ring_colors(tab: BrowserTab, x: F64, y: F64) -> List<Text> {
+  rim = List.filled_by(
+    48,
+    i => color(tab, x - 46.0 - 2.0 * F64(i % 12), y - 9.0 + 6.0 * F64(i / 12)),
+  )
+  rings: List<Text> = ["#ff9d42", "#ff5d6c"]
+  rings.filter(ring => rim.has(ring))
+}
+
+test "a safe step has an orange ring, a costly one a red ring, and a slab that's full has none" {
+  set_time_limit(120s)
+  tab = resume(before_the_rescue())
+  wait(1s)
+
+  // These are D1, B2 and D2, which are all joined to the Scout's slab.
+  expect ring_colors(tab, 792.0, 280.0) == ["#ff9d42"]
+  expect ring_colors(tab, 408.0, 432.0) == ["#ff5d6c"]
+  expect ring_colors(tab, 792.0, 432.0) == []
+}
