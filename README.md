@@ -11,6 +11,15 @@ It's written in Stet, whose pages are experimental. It has been tried only in Ch
     stet test           # runs the tests, some of them in Chromium
     stet release        # writes the site to site/dist
 
+## Questions for the owner
+
+SPEC.md doesn't settle these.
+
+- **Should "stranded" be final?** A stranded walker whose slab drifts goes home, and may still cross and change the result. The alternative is that it stays out of the game.
+- **Should "Finish for me" stop if that happens to one of the page's walkers?** It's offered once the page can't move, and then plays your side to the end, by a search that can miss the best score. The alternative is to hand the game back.
+- **Should a game be recoverable?** There's no Redo, a new crossing replaces the old one for good, and closing a tab loses its game if another has changed since.
+- **Should a first tap preview a step?** A tap takes the step at once, and on a short phone the status line is below the screen. The alternative is two taps for each step.
+
 ## The rules
 
 1. Leaving a slab melts it by exactly the walker's weight. Ice never grows back.
@@ -61,7 +70,7 @@ These are about calls that return, and take the bridge builder as given. That ea
 
 ## What's checked as it runs
 
-- A save that can't be read, or has a number out of range, gives a fresh game.
+- A save that can't be read, or has a number out of range, is passed over. A tab then opens the game that changed last, or else a fresh one.
 - A step that isn't allowed is refused by the story. If the session should ever try one, that handler panics and the game stays as it was.
 - Outside the rules, an index or a sum that the compiler couldn't prove safe is guarded.
 
@@ -69,16 +78,16 @@ These are about calls that return, and take the bridge builder as given. That ea
 
 - Random games agree with a separate model, which has its own rules for melting, drifting, stranding, turns, allowed steps and the score. They're played on numbered bridges, and on small, odd ones where rescues are common.
 - On all 29,997 bridges, the builder ends, both sides face the same ice, and no slab starts loose. Any one walker can cross, but not all six.
-- Checksums pin all of those bridges as they were first published, and a save from the first version still opens as the same game. The checksums run as native code, and `stet test --js site/src/bridge.tests` runs them as JavaScript.
-- The page's player spoils a route when that pays, and wins more at a higher skill. It's a search a few steps deep, so neither it nor a hint is sure to be best.
-- The dotted "safest route" follows links that bear the walker to the far bank. It trades a route's length against how thin its ice is.
+- Checksums pin all of those bridges as they were first published, and a save from the first version still opens as the same game. The checksums run as native code, and with `stet test --scripts` as JavaScript too.
+- The page's player spoils a route when that pays, and wins more at a higher skill. Its search agrees with one that skips nothing, but is only a few steps deep, so neither it nor a hint is sure to be best.
+- The dotted "safest route" follows links that bear the walker to the far bank. It trades a route's length against how thin its ice is, and a slow search finds none safer.
 - In random games, each tag is at its own walker's feet, and covers no other tag, numeral or pointer. On a shared slab it's a sign: × for "stranded", and ! for "will strand".
-- In a few positions, the canvas writes the right numerals and tags in the right places. Its pixels show that they're visible, that 6, 7 and 8 differ, and where slabs, links and walkers are.
+- In a few positions, the canvas writes the right numerals and tags in the right places. Its pixels show that they're visible, that 6, 7 and 8 differ, where slabs, links and walkers are, and which ring a step has.
 - The page follows its story through any two of a step, Undo, a reload and a new crossing. Two tabs each follow their own.
-- Whatever mix of keys, pointing and hints came before, Enter takes no step but the one that's previewed.
+- After any two of a key, a move of the pointer and a hint, Enter takes no step but the one that's previewed.
 - The previews, the logbook's words, the score, the keys and saving.
 
-The scenery and the rings were checked only by eye, and nobody has listened to the sound.
+The scenery and the ring along a bank were checked only by eye, and nobody has listened to the sound.
 
 ## The code
 
