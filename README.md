@@ -11,15 +11,6 @@ It's written in Stet, whose pages are experimental. It has been tried only in Ch
     stet test           # runs the tests, some of them in Chromium
     stet release        # writes the site to site/dist
 
-## Questions for the owner
-
-SPEC.md doesn't settle these.
-
-- **Should "stranded" be final?** A stranded walker whose slab drifts goes home, and may still cross and change the result. The alternative is that it stays out of the game.
-- **Should "Finish for me" stop if that happens to one of the page's walkers?** It's offered once the page can't move, and then plays your side to the end, by a search that can miss the best score. The alternative is to hand the game back.
-- **Should a game be recoverable?** There's no Redo, a new crossing replaces the old one for good, and closing a tab loses its game if another has changed since.
-- **Should a first tap preview a step?** A tap takes the step at once, and on a short phone the status line is below the screen. The alternative is two taps for each step.
-
 ## The rules
 
 1. Leaving a slab melts it by exactly the walker's weight. Ice never grows back.
@@ -32,9 +23,16 @@ SPEC.md leaves the rest open, and this is what was decided:
 - A turn is one step by one walker, and you go first. There's no passing, but a side that can't move is skipped. The game ends when neither can, and equal weights tie.
 - Walkers may share a slab that's at least as thick as their total weight. What its riders will melt is already spoken for, so a route counts only the ice that's to spare.
 - A walker may step backward, even onto its own bank. One that has crossed stays there.
-- A stranded walker stays put. If its slab then drifts, it goes home, and walks again if there's a route from there.
+- A stranded walker stays put, but "stranded" isn't final. If its slab drifts, it goes home, and walks again if there's a route from there.
+- There's no Redo, and a game that's replaced or closed needn't be recoverable.
 - Each tab plays its own game, and keeps it through a reload. A new tab opens the game that changed last, so that's the only one that outlasts its tab.
 - A water and a number always give the same bridge, in later versions too, since a save holds only its setup and steps. A new kind of bridge needs a new water.
+
+## The controls
+
+- The step buttons go from the west bank, through the slabs by letter and number, to the east bank. The S key follows that order.
+- Every slab shows its name, clear of walkers, numerals and tags, even while someone stands on it.
+- While a bridge number is bad or empty, the field says "Enter a whole number from 1 to 9999.", and "Set out" can't be pressed.
 
 ## What's proved
 
