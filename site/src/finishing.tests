@@ -1,6 +1,12 @@
 // "Finish for me" plays the person's side, but only while the page can't move.
+import random
 import test_tabs { BrowserTab, becomes_true, css, wait }
-import ./tabs { heading, logbook, open_page, pick, prompt, set_out, walk }
+import ./bridge { BridgeNumber }
+import ./rival { Skill }
+import ./story { Setup, Story }
+import ./tabs { heading, logbook, open_page, pick, prompt, resume, set_out, walk }
+import ./walkers { Side }
+import ./words
 
 with test_tabs
 
@@ -46,4 +52,50 @@ test "finishing goes on past a boat that leaves the page's Hauler stranded" {
   wait(30s)
   expect logbook(tab).reversed()[earlier + 4].contains("The page's Hauler goes home by boat.")
   expect tab.texts(css(".ending h2")) == ["You win, 3 to 0"]
+}
+
+// A game on the Sound, in which half of the person's steps are careless.
+fn until_the_page_is_stuck(number: BridgeNumber) -> Story {
+  var told = Story(Setup { span: :sound, number }), rng = random.new(number)
+  while told.game().can_move(:east) {
+    if told.game().turn() == Side.west and rng.chance(0.5) {
+      expect told.play(rng.choice(told.game().steps()) else panic("there's no step"))
+    } else {
+      play_best(edit told, :gentle)
+    }
+  }
+
+  told
+}
+
+fn play_best(edit told: Story, skill: Skill) {
+  expect told.play(rival.choose(told.game(), skill) else panic("there's no step"))
+}
+
+// Few finishes have a boat, so these were sifted from the first 4,000. On 10 and 59 the page stays
+// stuck. On 696 and 1501 it comes alive, and on 1824 and 2226 it then has the rest of the game.
+test "finishing takes the person's steps for just as long as the page can't move" {
+  set_time_limit(120s)
+  var told = until_the_page_is_stuck(each(10, 59, 696, 1501, 1824, 2226))
+  tab = resume(told)
+  tab.click("Finish for me")
+  tab.hover(css("h1"))
+  wait(30s)
+
+  while told.game().can_move(:west) and not told.game().can_move(:east) {
+    play_best(edit told, :ruthless)
+  }
+
+  while told.game().turn() == Side.east { play_best(edit told, :gentle) }
+  entries = told.outcomes.map(outcome => words.describe(:sound, outcome)).reversed()
+  expect logbook(tab) == entries
+  if told.game().turn() is none {
+    expect heading(tab) == "The crossing is over" and prompt(tab) == entries[0]
+    return
+  }
+
+  expect heading(tab) == "Your move" and not tab.is_visible("Finish for me")
+  expect prompt(tab) == "{entries[0]} Finishing stopped, because the page could move again."
+  tab.click("Undo")
+  expect prompt(tab) == logbook(tab)[0] and tab.is_visible("Finish for me")
 }

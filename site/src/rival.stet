@@ -39,6 +39,21 @@ pub fn choose(game: Game, skill: Skill) -> Step? {
   best
 }
 
+// The step that the page takes by itself: its own, or its best for a person who has asked it to
+// finish.
+pub fn play_on(game: Game, skill: Skill) -> Step? {
+  spec is_contest = game.can_move(:east)
+  claim if result is some(step) { game.allows(step) }
+  claim (result is none) == (game.turn() is none or (game.turn() == Side.west and is_contest))
+
+  // Whatever the rule above says, it never moves for the person while a walker of its own could.
+  claim if result is some(step) and step.walker.side == :west {
+    every walker in Side.east.party() { game.is_delivered(walker) or not game.has_route(walker) }
+  }
+
+  choose(game, if game.turn() == Side.east { skill } else { :ruthless })
+}
+
 fn Mind.weigh(self, game: Game) -> Int {
   100 * prospects(game, @side) - @spite * prospects(game, @side.other())
 }

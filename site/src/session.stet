@@ -5,7 +5,7 @@ import ./bridge { BridgeNumber }
 import ./game { Step }
 import ./motion { Motion }
 import ./outcome { Outcome, outcome_of }
-import ./rival { Skill }
+import ./rival
 import ./sound
 import ./story { Setup, Story, replay }
 import ./walkers { Side, Walker }
@@ -181,6 +181,5 @@ task play_for_the_page {
   run while (@turn == Side.east or (@is_finishing and not @is_over)) and not play_out.running
 
   await sleep(thinking_time)
-  skill = if @turn == Side.east { @setup.skill } else { Skill.ruthless }
-  if rival.choose(@game, skill) is some(step) { take_step(step) }
+  if rival.play_on(@game, @setup.skill) is some(step) { take_step(step) }
 }
