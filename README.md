@@ -30,6 +30,7 @@ SPEC.md leaves the rest open, and this is what was decided:
 
 ## The controls
 
+- "Finish for me" is offered whenever it's your move and the page can't move. It plays your side by a search that can miss the best score. It stops as soon as a boat lets the page move again, and the status line says so if your move comes again.
 - The step buttons go from the west bank, through the slabs by letter and number, to the east bank. The S key follows that order.
 - Every slab shows its name, clear of walkers, numerals and tags, even while someone stands on it.
 - While a bridge number is bad or empty, the field says "Enter a whole number from 1 to 9999.", and "Set out" can't be pressed.

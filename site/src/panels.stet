@@ -45,7 +45,12 @@ fn prompt() -> Text {
 
   if not session.notice.is_empty() { return session.notice }
   if session.story.outcomes.last() is some(outcome) {
-    return words.describe(session.setup.span, outcome)
+    last_step = words.describe(session.setup.span, outcome)
+    if session.finishing == :stopped and session.is_your_move {
+      return "{last_step} Finishing stopped, because the page could move again."
+    }
+
+    return last_step
   }
 
   "Get more weight to the far bank than the page does. Pick a walker, then a ringed slab. Leaving a slab melts it by the walker's weight."

@@ -51,7 +51,8 @@ pub fn play_on(game: Game, skill: Skill) -> Step? {
     every walker in Side.east.party() { game.is_delivered(walker) or not game.has_route(walker) }
   }
 
-  choose(game, if game.turn() == Side.east { skill } else { :ruthless })
+  if game.turn() == Side.east { return choose(game, skill) }
+  if game.can_move(:east) { none } else { choose(game, :ruthless) }
 }
 
 fn Mind.weigh(self, game: Game) -> Int {

@@ -15,6 +15,9 @@ import ./words
 // Only the steps are saved, and they're played again by the rules when the page opens.
 data Saved is Json { setup: Setup = Setup {}, steps: List<Step> = [] }
 
+// It's `stopped` from when the page can move again until the person's next step.
+pub type Finishing = off | under_way | stopped
+
 const thinking_time = 150ms
 
 // Each tab keeps its own game, and a new tab opens the one that changed last.
@@ -31,7 +34,7 @@ var preferred = Walker.west_hauler
 var pointed: Place? = none
 var focused: Place? = none
 pub var hint: Step? = none
-var is_finishing = false
+pub var finishing = Finishing.off
 var step_began = Clock.monotonic()
 
 pub live game = @story.game()
@@ -43,6 +46,7 @@ pub live turn: Side? = if play_out.running {
   @game.turn()
 }
 
+live is_finishing = @finishing == :under_way
 pub live is_your_move = @turn == Side.west and not play_out.running and not @is_finishing
 pub live is_over = @turn is none
 
@@ -88,7 +92,7 @@ pub fn undo() {
 
 fn note_rewind() {
   play_out.stop()
-  @is_finishing = false
+  @finishing = :off
   note_change()
 }
 
@@ -144,12 +148,13 @@ pub fn give_hint() {
   @hint = step
 }
 
-pub fn finish() { @is_finishing = true }
+pub fn finish() { @finishing = :under_way }
 
 pub fn step_to(to: Place) {
   if not @is_your_move { return }
   step = Step { walker: @chosen, to }
   if @game.allows(step) {
+    @finishing = :off
     take_step(step)
   } else {
     explain(words.refusal(@setup.span, @game, step))
@@ -159,6 +164,7 @@ pub fn step_to(to: Place) {
 fn take_step(step: Step) {
   if not @story.play(step) { panic("the step isn't allowed") }
   outcome = @story.outcomes[@story.outcomes.size - 1]
+  if @is_finishing and outcome.after.can_move(:east) { @finishing = :stopped }
   note_change()
   sound.accompany(outcome)
   play_out(outcome)
