@@ -2,6 +2,7 @@
 import json { Json }
 import test_tabs { BrowserTab, css, open_blank_tab, wait }
 import ./game { Step }
+import ./stage { Point, Stage }
 import ./story { Setup, Story, replay }
 
 // Few frames are drawn, so that whole games are quick.
@@ -36,7 +37,19 @@ pub fn before_the_rescue() -> Story {
 
 // Opens the page partway through a game.
 pub fn resume(story: Story, width: Int = 1280) -> BrowserTab {
-  open_page(width: width, save: json.encode(Save { setup: story.setup, steps: story.steps() }))
+  open_page(width: width, save: save_of(story))
+}
+
+fn save_of(story: Story) -> Text { json.encode(Save { setup: story.setup, steps: story.steps() }) }
+
+pub fn open_phone(story: Story, width: Int = 375, height: Int = 667) -> BrowserTab {
+  tab = open_blank_tab()
+  tab.add_touch_screen()
+  tab.store(:local, "crossing", save_of(story))
+  tab.resize(width, height)
+  tab.set_frame_rate(1)
+  tab.visit("/")
+  tab
 }
 
 // Takes a step by its button, and waits for the page's reply.
@@ -56,6 +69,14 @@ pub fn press(tab: BrowserTab, x: F64, y: F64, width: F64 = 1200.0) {
   point(tab, x, y, width: width)
   tab.pointer_down()
   tab.pointer_up()
+}
+
+// Taps a point of the stage with a finger, which trembles a little.
+pub fn tap_at(tab: BrowserTab, stage: Stage, at: Point) {
+  scale = tab.bounding_box(css("canvas")).width / stage.width()
+  tab.finger_down(css("canvas"), at.x * scale + 1.0, at.y * scale)
+  tab.finger_move(css("canvas"), at.x * scale, at.y * scale)
+  tab.finger_up()
 }
 
 pub fn pick(tab: BrowserTab, title: Str) { tab.click(css(".west .walker b", text: title)) }
