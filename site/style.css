@@ -24,6 +24,9 @@ main {
   width: min(100%, max(980px, 200dvh - 470px));
   margin: 0 auto;
   padding: 12px 12px 48px;
+
+  /* A quick second tap takes a step, so it mustn't zoom. */
+  touch-action: manipulation;
 }
 
 h1 { margin: 0; font-size: 1.6rem; color: #e6f6ff }
@@ -41,7 +44,7 @@ p { margin: 0 }
 .setup { color: #a5bad3 }
 .tools { display: flex; flex-wrap: wrap; align-self: center; gap: 4px; margin-left: auto }
 
-.board { position: relative }
+.board { position: relative; -webkit-tap-highlight-color: transparent }
 
 .ending {
   position: absolute;

@@ -6,6 +6,7 @@ import ./ending { Ending }
 import ./guide { Guide }
 import ./panels { Logbook, Party, Turn }
 import ./pen { CanvasLettering, Lettering }
+import ./presses
 import ./session
 import ./sound
 import ./walkers { Walker }
@@ -45,7 +46,10 @@ fn focus_next_step() {
 }
 
 view Page() {
-  <main on.keydown={if @listener.press(event, commands) is some(shortcut) { run(shortcut) }}>
+  <main
+    on.keydown={if @listener.press(event, commands) is some(shortcut) { run(shortcut) }}
+    on.pointerdown={presses.begin(event)}
+  >
     <Masthead/>
     <div class="board">
       <Board/>

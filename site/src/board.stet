@@ -1,6 +1,7 @@
 // The canvas, and what pointing at it does.
 import browser
 import ./picture
+import ./presses
 import ./scene { Scene }
 import ./session
 import ./spots { Target, target_at }
@@ -59,7 +60,7 @@ fn target_of(event: PointerEvent) -> Target? {
 fn pick_or_step(event: PointerEvent) {
   match target_of(event) {
     some(:walker(walker)) => session.choose(walker)
-    some(:place(place)) => session.step_to(place)
+    some(:place(place)) => presses.click(event, place)
     none => {}
   }
 }
@@ -70,16 +71,17 @@ pub view Board() {
   fn hover(event: PointerEvent) {
     target = target_of(event)
     @is_on_walker = target is some(:walker(_))
-    session.point_at(if target is some(:place(place)) { place } else { none })
+    presses.point_at(event, if target is some(:place(place)) { place } else { none })
   }
 
   // The buttons below the canvas do all of this for the keyboard.
   <div
     role="presentation"
     class.pointing={@is_on_walker or session.pointed_choice is not none}
+    on.mousedown={presses.hold_focus(event)}
     on.click={pick_or_step(event)}
     on.pointermove={hover(event)}
-    on.pointerleave={session.point_at(none)}
+    on.pointerleave={presses.point_at(event, none)}
   >
     <canvas
       role="img"

@@ -1,5 +1,6 @@
 // The controls and the log below the canvas. The whole game can be played from here.
 import ./outcome { Outcome }
+import ./presses
 import ./session
 import ./walkers { Side, Walker }
 import ./words
@@ -40,7 +41,8 @@ view Badge(walker: Walker) {
 fn prompt() -> Text {
   if session.preview is some(outcome) {
     lead = if outcome.step == session.hint { "Hint" } else { "If you go there" }
-    return "{lead}: {words.describe(session.setup.span, outcome)}"
+    close = if outcome.step == session.tapped { " Tap again to go." } else { "" }
+    return "{lead}: {words.describe(session.setup.span, outcome)}{close}"
   }
 
   if not session.notice.is_empty() { return session.notice }
@@ -94,9 +96,10 @@ view Choice(outcome: Outcome) {
   <button
     class="small choice"
     class.costly={outcome.is_costly()}
-    on.click={session.step_to(outcome.step.to)}
-    on.pointerenter={session.point_at(outcome.step.to)}
-    on.pointerleave={session.point_at(none)}
+    on.mousedown={presses.hold_focus(event)}
+    on.click={presses.click(event, outcome.step.to)}
+    on.pointerenter={presses.point_at(event, outcome.step.to)}
+    on.pointerleave={presses.point_at(event, none)}
     on.focus={session.focus_on(outcome.step.to)}
     on.blur={session.focus_on(none)}
   >

@@ -33,6 +33,7 @@ pub var notice = ""
 var preferred = Walker.west_hauler
 var pointed: Place? = none
 var focused: Place? = none
+pub var tapped: Step? = none
 pub var hint: Step? = none
 pub var finishing = Finishing.off
 var step_began = Clock.monotonic()
@@ -70,6 +71,7 @@ pub live pointed_choice: Outcome? = @choices.first_where(choice => choice.step.t
 
 pub live preview: Outcome? = @pointed_choice
   else @choices.first_where(choice => choice.step.to == @focused)
+  else @choices.first_where(choice => choice.step == @tapped)
   else @choices.first_where(choice => choice.step == @hint)
 
 // Once the page can't move, the person may leave the rest of the walk to it.
@@ -122,9 +124,10 @@ pub fn choose(walker: Walker) {
   look_away()
 }
 
-// A hint would be shown in place of the notice, so it goes.
+// A hint or a tap's preview would be shown in place of the notice, so they go.
 fn explain(reason: Str) {
   @notice = reason
+  @tapped = none
   @hint = none
 }
 
@@ -139,6 +142,7 @@ pub fn focus_on(place: Place?) {
 fn look_away() {
   @pointed = none
   @focused = none
+  @tapped = none
 }
 
 pub fn give_hint() {
@@ -154,16 +158,31 @@ pub fn step_to(to: Place) {
   if not @is_your_move { return }
   step = Step { walker: @chosen, to }
   if @game.allows(step) {
-    @finishing = :off
     take_step(step)
   } else {
     explain(words.refusal(@setup.span, @game, step))
   }
 }
 
+// A tap takes the step that's previewed, and only previews any other.
+pub fn tap(to: Place) {
+  claim before take_step(taken) { old @preview?.step == taken }
+
+  if not @is_your_move { return }
+  step = Step { walker: @chosen, to }
+  if @preview?.step == step {
+    take_step(step)
+    return
+  }
+
+  look_away()
+  if @game.allows(step) { @tapped = step } else { explain(words.refusal(@setup.span, @game, step)) }
+}
+
 fn take_step(step: Step) {
   if not @story.play(step) { panic("the step isn't allowed") }
   outcome = @story.outcomes[@story.outcomes.size - 1]
+  if @finishing == :stopped and step.walker.side == :west { @finishing = :off }
   if @is_finishing and outcome.after.can_move(:east) { @finishing = :stopped }
   note_change()
   sound.accompany(outcome)

@@ -40,7 +40,9 @@ pub fn resume(story: Story, width: Int = 1280) -> BrowserTab {
   open_page(width: width, save: save_of(story))
 }
 
-fn save_of(story: Story) -> Text { json.encode(Save { setup: story.setup, steps: story.steps() }) }
+fn save_of(story: Story) -> Text {
+  json.encode(Save { setup: story.setup, steps: story.steps() })
+}
 
 pub fn open_phone(story: Story, width: Int = 375, height: Int = 667) -> BrowserTab {
   tab = open_blank_tab()
@@ -71,11 +73,10 @@ pub fn press(tab: BrowserTab, x: F64, y: F64, width: F64 = 1200.0) {
   tab.pointer_up()
 }
 
-// Taps a point of the stage with a finger, which trembles a little.
+// Taps a point of the stage with a finger.
 pub fn tap_at(tab: BrowserTab, stage: Stage, at: Point) {
   scale = tab.bounding_box(css("canvas")).width / stage.width()
-  tab.finger_down(css("canvas"), at.x * scale + 1.0, at.y * scale)
-  tab.finger_move(css("canvas"), at.x * scale, at.y * scale)
+  tab.finger_down(css("canvas"), at.x * scale, at.y * scale)
   tab.finger_up()
 }
 

@@ -96,6 +96,16 @@ test "after a finger, a click or Enter still takes a step at once" {
   expect logbook(tab).size == 1 and prompt(tab).starts_with("Your Hauler steps to A2.")
 }
 
+test "a finger that trembles still only previews, and one that scrolls does nothing" {
+  (tab, stage) = (open_phone(Story(Setup {})), Stage(:strait, true))
+  scale = tab.bounding_box(css("canvas")).width / stage.width()
+  (a3, slide) = (stage.center(4), each(3.0, 80.0))
+  tab.finger_down(css("canvas"), a3.x * scale, a3.y * scale)
+  tab.finger_move(css("canvas"), a3.x * scale, a3.y * scale - slide)
+  tab.finger_up()
+  expect logbook(tab).is_empty() and prompt(tab).contains("A3") == (slide == 3.0)
+}
+
 fn description(game: Game, step: Step) -> Text {
   words.describe(:strait, outcome_of(game, step) else panic("it isn't allowed"))
 }
@@ -182,11 +192,8 @@ test "after any two acts, a tap takes the step that's previewed, and only previe
   tab = open_phone(told)
   for second in acts {
     for last in taps {
-      if [Act.tap_walker, first, second, last].any(act => act_out(act, tab, told.game())) {
-        for key in ["u", "3"] { tab.press(key) }
-        tab.press_in("To A3", "enter")
-        wait(2s)
-      }
+      tab.press("3")
+      if [first, second, last].any(act => act_out(act, tab, told.game())) { tab.tap("Undo") }
     }
   }
 }
