@@ -1,6 +1,8 @@
 // Helpers for the page tests.
 import json { Json }
+import random
 import test_tabs { BrowserTab, css, open_blank_tab, wait }
+import ./bridge { BridgeNumber, Span }
 import ./game { Step }
 import ./stage { Point, Stage }
 import ./story { Setup, Story, replay }
@@ -33,6 +35,16 @@ pub const first_save: [u8] = embed "golden/first-save.json"
 pub fn before_the_rescue() -> Story {
   save = json.try_decode<Save>(first_save.utf8_lossy()) else panic("the save can't be read")
   replay(save.setup, save.steps[..29])
+}
+
+// A game in which both sides step at random, `count` times or until it's over.
+pub fn wander(span: Span, number: BridgeNumber, count: Int) -> Story {
+  var told = Story(Setup { span, number, skill: :ruthless }), rng = random.new(number)
+  while told.outcomes.size < count and rng.choice(told.game().steps()) is some(step) {
+    expect told.play(step)
+  }
+
+  told
 }
 
 // Opens the page partway through a game.
