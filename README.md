@@ -33,6 +33,7 @@ SPEC.md leaves the rest open, and this is what was decided:
 - A tap never takes a step other than the one that's already previewed, whether by a tap, a hint, the mouse or the keys. A tap on any other allowed step previews it, and the status line then ends "Tap again to go." Slabs, banks and step buttons all work alike.
 - A tap's preview has no time limit. Picking a walker, a hint, a refused step, Undo and a new crossing each drop it, and a tap on the open sea doesn't.
 - A mouse, a pen or Enter takes a step at once, even on a device with a touch screen.
+- At 375×667 and 390×800, the whole picture, the tools, the step buttons and three lines of the status line are in view together. Nothing covers the ice, and a preview moves neither the picture nor a button. A longer preview runs on downward, and a shorter screen gets a smaller picture.
 - "Finish for me" is offered whenever it's your move and the page can't move. It plays your side by a search that can miss the best score. It stops as soon as a boat lets the page move again, and the status line says so if your move comes again.
 - The step buttons go from the west bank, through the slabs by letter and number, to the east bank. The S key follows that order.
 - Every slab shows its name, clear of walkers, numerals and tags, even while someone stands on it.

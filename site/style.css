@@ -104,6 +104,7 @@ p { margin: 0 }
 .prompt { min-height: 3lh; color: #c9dcf0 }
 .choices { display: flex; flex-wrap: wrap; align-items: center; justify-content: center; gap: 6px; min-height: 2rem }
 .choice { border: 1px solid var(--west) }
+.choice:active { transform: none; scale: none }
 .choice.costly { border: 1px dashed #ff5d6c }
 
 /* The logbook and the rules. */
@@ -120,8 +121,29 @@ p { margin: 0 }
   .turn { grid-area: 1 / 1 / 2 / -1 }
 }
 
+/* On a phone, the tools, the whole picture, the steps and the status line share the first screen. */
 @media (max-width: 700px) {
-  main { max-width: 480px }
-  .ending { top: 40% }
-  .controls, .notes { grid-template-columns: 1fr }
+  main { gap: 4px; max-width: 480px; padding: 4px 4px 48px }
+  h1, .turn h2 { font-size: 1rem }
+
+  .masthead { display: grid; grid-template-columns: 1fr auto; gap: 0 4px; padding-left: 4px }
+  .setup { grid-row: 2; font-size: 0.7rem; line-height: 1.1 }
+  .tools { grid-area: 1 / 2 / 3; flex-wrap: nowrap; gap: 0 }
+  .tools button { flex-direction: column; gap: 0; min-width: 36px; height: 42px; padding: 0 4px; font-size: 0.7rem }
+
+  /* 190px is what the others need, and 560 by 720 is the upright stage. */
+  .board { justify-self: center; width: min(100%, max(280px, (100svh - 190px) * 560 / 720)) }
+
+  /* The result takes the place of the turn's heading and buttons. */
+  .ending { position: static; width: auto; margin-top: 4px; padding: 2px 0 4px; box-shadow: none }
+  .ending h2 { margin-bottom: 2px; font-size: 1.1rem }
+  main:has(.ending) .turn > :not(.prompt) { display: none }
+
+  .controls, .notes { grid-template-columns: minmax(0, 1fr); gap: 4px }
+  .controls > .turn { position: relative; gap: 2px; padding: 2px 6px }
+  .turn h2 { line-height: 30px }
+  .turn .choices { gap: 4px; min-height: 36px }
+  .choice { padding-inline: 6px }
+  .finish { position: absolute; top: 2px; right: 6px; height: 30px; min-height: 0 }
+  .prompt { font-size: 0.875rem; line-height: 1.25rem }
 }

@@ -34,7 +34,7 @@ test "a second step isn't taken before the page has moved" {
 test "on a phone the bridge stands upright, and fits" {
   tab = open_page(width: 360)
   expect not tab.overflows_horizontally(css("html"))
-  press(tab, 324.0, 722.0, width: 520.0)
+  press(tab, 354.0, 586.0, width: 560.0)
   expect logbook(tab)[0].starts_with("Your Hauler steps to A3.")
 }
 

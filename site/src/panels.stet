@@ -84,7 +84,7 @@ pub view Turn() {
     <div class="choices">
       for choice in session.choices key choice.step.to { <Choice outcome={choice}/> }
       if session.can_finish {
-        <button class="ghost small" on.click={session.finish()}>"Finish for me"</button>
+        <button class="ghost small finish" on.click={session.finish()}>"Finish for me"</button>
       }
     </div>
     // This comes last, so that a long preview can't push a button from under the pointer.

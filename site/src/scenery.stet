@@ -87,7 +87,7 @@ fn draw_sea(pen: Pen, stage: Stage, time: F64) {
 }
 
 pub fn shoreline(stage: Stage, side: Side) -> List<Point> {
-  (far, near) = if stage.is_upright { (-280.0, 280.0) } else { (-229.0, 260.0) }
+  (far, near) = if stage.is_upright { (-300.0, 300.0) } else { (-229.0, 260.0) }
   var points: List<Point> = [stage.ashore(side.home, 150.0, far)]
   for i in 0..=16 {
     inland = 14.0 * scatter(i + 20 * side.home + 3) - 8.0
@@ -111,7 +111,7 @@ pub fn draw_bank(pen: Pen, stage: Stage, side: Side, time: F64) {
   }
 
   camp = if stage.is_upright {
-    stage.ashore(side.home, 46.0, -214.0).plus(0.0, 26.0)
+    stage.ashore(side.home, 36.0, -228.0).plus(0.0, 28.0)
   } else {
     stage.ashore(side.home, 66.0, -190.0)
   }

@@ -29,7 +29,7 @@ fn bank_spot(stage: Stage, bank: Place, walker: Walker) -> Point {
   arrived = if bank == walker.side.goal { 1.0 } else { 0.0 }
   rank = 2.0 * F64(walker.weight - 1) + arrived
   if stage.is_upright {
-    return stage.ashore(bank, 46.0, -140.0 + 68.0 * rank).plus(0.0, 24.0)
+    return stage.ashore(bank, 38.0, -140.0 + 68.0 * rank).plus(0.0, 24.0)
   }
 
   stage.ashore(bank, 44.0 + 52.0 * arrived, -100.0 + 62.0 * rank)

@@ -11,7 +11,8 @@ pub fn Point.toward(self, other: Point, share: F64) -> Point {
   @plus((other.x - @x) * share, (other.y - @y) * share)
 }
 
-// On a narrow screen the stage is upright, with the west bank at the bottom.
+// On a narrow screen the stage is upright, with the west bank at the bottom. It's then short
+// enough to share a phone's screen with the controls, and style.css relies on its shape.
 pub data Stage { span: Span, slabs: List<Slab>, is_upright: Bool }
 
 pub fn Stage.new(span: Span, is_upright: Bool) -> Stage {
@@ -19,11 +20,11 @@ pub fn Stage.new(span: Span, is_upright: Bool) -> Stage {
 }
 
 pub fn Stage.width(self) -> F64 {
-  if @is_upright { 520.0 } else { 1200.0 }
+  if @is_upright { 560.0 } else { 1200.0 }
 }
 
 pub fn Stage.height(self) -> F64 {
-  if @is_upright { 290.0 + 88.0 * F64(@span.columns) } else { 600.0 }
+  if @is_upright { 720.0 } else { 600.0 }
 }
 
 pub fn Stage.horizon(self) -> F64 {
@@ -39,7 +40,7 @@ pub const slant = 0.58
 
 // The point at a distance from the west's edge of the stage, and to one side of the center line.
 fn Stage.at(self, along: F64, aside: F64) -> Point {
-  if @is_upright { Point(260.0 + aside, @height() - along) } else { Point(along, 356.0 + aside) }
+  if @is_upright { Point(280.0 + aside, @height() - along) } else { Point(along, 356.0 + aside) }
 }
 
 fn Stage.length(self) -> F64 {
@@ -47,7 +48,7 @@ fn Stage.length(self) -> F64 {
 }
 
 fn Stage.bank_depth(self) -> F64 {
-  if @is_upright { 92.0 } else { 124.0 }
+  if @is_upright { 72.0 } else { 124.0 }
 }
 
 // A point on a bank, some way inland from its shore.
@@ -65,13 +66,13 @@ pub fn Stage.bank_at(self, point: Point) -> Place? {
 pub fn Stage.slab(self, place: Place) -> Slab { @slabs[place - first_slab] }
 
 fn Stage.aside(self, place: Place) -> F64 {
-  half_row = if @span == :narrows { 76.0 } else if @is_upright { 64.0 } else { 57.0 }
+  half_row = if @span == :narrows { 76.0 } else if @is_upright { 74.0 } else { 57.0 }
   F64(@slab(place).offset) * half_row
 }
 
 pub fn Stage.center(self, place: Place) -> Point {
   if is_bank(place) { return @ashore(place, 20.0, 0.0) }
-  margin = @bank_depth() + 92.0
+  margin = @bank_depth() + if @is_upright { 62.0 } else { 92.0 }
   share = F64(@slab(place).column) / F64(@span.columns - 1)
   @at(margin + share * (@length() - 2.0 * margin), @aside(place))
 }
