@@ -165,3 +165,14 @@ test "a safe step has an orange ring, a costly one a red ring, and a slab that's
   expect ring_colors(tab, 408.0, 432.0) == ["#ff5d6c"]
   expect ring_colors(tab, 792.0, 432.0) == []
 }
+
+test "a ridden slab's name shows over its ring" {
+  tab = open_page()
+  walk(tab, "A3")
+  tab.press("2")
+  wait(1s)
+
+  // The plate is dark, and the ring passes behind its left end.
+  strip = List.filled_by(24, i => color(tab, 166.5 + F64(i), 428.0))
+  expect strip.has("#0c2f4d") and strip.any(seen => seen > "#c0") and not strip.has("#ff9d42")
+}

@@ -1,11 +1,12 @@
-// Draws a slab about the origin, its numerals, and the necks of ice between slabs.
+// Draws a slab about the origin, its numerals and name, and the necks of ice between slabs.
 import browser
 import math { tau }
 import ./bridge { Slab }
 import ./captions
 import ./game { Game }
-import ./pen { Pen, label, line, oval, placed, polygon, scatter, stroke }
-import ./stage { Point, slant }
+import ./pen { Pen, label, line, oval, placed, polygon, rounded_box, scatter, stroke }
+import ./spots { name_spot, plate_height, plate_width }
+import ./stage { Point, Stage, slant }
 
 // A slab's edge shows one layer for each unit of its thickness.
 const layer_height = 4.0
@@ -62,14 +63,23 @@ pub fn draw_surface(pen: Pen, slab: Slab, radius: F64, thickness: Int) {
   }
 }
 
-// Riders stand where the name would be, and leave less room for the numerals.
+// Riders leave less room for the numerals.
 pub fn draw_numbers(pen: Pen, slab: Slab, center: Point, radius: F64, game: Game) {
   numerals = captions.numerals(game, slab.place)
   if captions.has_riders(game, slab.place) {
     label(pen, numerals, center.plus(0.0, radius * 0.27), 18, "#0c2f4d")
   } else {
     label(pen, numerals, center.plus(0.0, 5.0), 26, "#0c2f4d")
-    label(pen, slab.name(), center.plus(0.0, -15.0), 11, "#0c2f4db0")
+  }
+}
+
+pub fn draw_name(pen: Pen, slab: Slab, stage: Stage, game: Game) {
+  center = name_spot(stage, game, slab.place)
+  if captions.has_riders(game, slab.place) {
+    rounded_box(pen, center, plate_width, plate_height, 4.0, "#0c2f4d")
+    label(pen, slab.name(), center, 14, "#f4fcff")
+  } else {
+    label(pen, slab.name(), center, if stage.is_upright { 14 } else { 11 }, "#0c2f4db0")
   }
 }
 

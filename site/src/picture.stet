@@ -28,6 +28,7 @@ pub fn draw(pen: Pen, scene: Scene, time: F64) {
     marks.draw_ring(pen, scene.stage, choice, choice.step == scene.preview?.step)
   }
 
+  draw_names(pen, scene)
   if scene.motion is some(motion) { draw_melting(pen, scene.stage, motion) }
   draw_walkers(pen, scene, time)
   draw_tags(pen, scene, time)
@@ -138,5 +139,13 @@ fn draw_surfaces(pen: Pen, scene: Scene) {
     center = scene.stage.center(slab.place)
     placed(pen, center, 1.0, () => floes.draw_surface(pen, slab, radius, thickness))
     floes.draw_numbers(pen, slab, center, radius, scene.game)
+  }
+}
+
+fn draw_names(pen: Pen, scene: Scene) {
+  for slab in scene.stage.slabs {
+    if scene.game.ice.thickness[slab.place] > 0 {
+      floes.draw_name(pen, slab, scene.stage, scene.game)
+    }
   }
 }

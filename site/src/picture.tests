@@ -3,8 +3,7 @@ import test_tabs { BrowserTab, css, wait }
 import ./game { Step }
 import ./pen { Lettering }
 import ./spots { spot }
-import ./story { Setup, replay }
-import ./tabs { before_the_rescue, open_page, pick, resume, walk }
+import ./tabs { before_the_rescue, open_page, open_phone, pick, resume, sharing_a2, walk }
 
 with test_tabs, Lettering = UnseenLettering {}
 
@@ -37,17 +36,21 @@ fn is_tag(label: Label) -> Bool { not label.text.bytes.any(byte => byte.is_digit
 // What's written on top of each slab, with its name first.
 fn read_slabs(frame: [Label], stage: Stage) -> List<Text> {
   stage.slabs.map(slab => {
-    on_top = frame.filter(label => label.distance(stage.center(slab.place)) < 20.0)
-    on_top.sorted_by(label => label.center.y).map(label => label.text).join(" ")
+    center = stage.center(slab.place)
+    names =
+      frame.filter(label => label.text == slab.name() and label.distance(center) < stage.radius())
+    on_top = frame.filter(label => label.text != slab.name() and label.distance(center) < 20.0)
+    (names + on_top.sorted_by(label => label.center.y)).map(label => label.text).join(" ")
   })
 }
 
 // Each tag, and what it belongs to: the walker who stands on it, or the slab just above it.
 fn read_tags(frame: [Label], stage: Stage, game: Game) -> Set<Text> {
   var tags = Set<Text>()
+  drop = if stage.is_upright { 45.0 } else { 36.0 }
   for label in frame.filter(label => is_tag(label)) {
     slabs =
-      stage.slabs.filter(slab => label.distance(stage.center(slab.place).plus(0.0, 36.0)) < 10.0)
+      stage.slabs.filter(slab => label.distance(stage.center(slab.place).plus(0.0, drop)) < 10.0)
     walkers = Walker.all.filter(walker => label.distance(spot(stage, game, walker)) < 10.0)
     owners = slabs.map(slab => slab.name()) + walkers.map(walker => "{walker.name}")
     tags.add("{owners.join(" or ")}: {label.text}")
@@ -66,13 +69,13 @@ test "each slab shows its thickness, and what its riders will leave" {
   ]
   walk(tab, "A3")
   expect read_slabs(next_frame(), stage)[..7]
-    == ["A1 3", "A2 4", "5→2", "A4 1", "B1 4", "B2 2", "B3 7"]
+    == ["A1 3", "A2 4", "A3 5→2", "A4 1", "B1 4", "B2 2", "B3 7"]
   pick(tab, "Porter")
   walk(tab, "A3")
-  expect read_slabs(next_frame(), stage)[2] == "5→0"
+  expect read_slabs(next_frame(), stage)[2] == "A3 5→0"
   walk(tab, "B3")
   expect read_slabs(next_frame(), stage)[..7]
-    == ["A1 3", "A2 4", "3→0", "A4 1", "B1 4", "B2 2", "7→5"]
+    == ["A1 3", "A2 4", "A3 3→0", "A4 1", "B1 4", "B2 2", "B3 7→5"]
 }
 
 test "each walker shows its weight, and so does the ice that it melts" {
@@ -93,8 +96,9 @@ test "tags tell who's stranded, and what a step would strand or set adrift" {
   var told = before_the_rescue()
   tab = resume(told, width: if stage.is_upright { 360 } else { 1280 })
   expect read_tags(next_frame(), stage, told.game()) == Set.of(["east_scout: stranded"])
-  expect read_slabs(next_frame(), stage)
-    == ["", "A2 1", "A3 1", "", "B2 1", "", "1→0", "", "D1 1", "stranded 1→0", "E1 1", "E2 1", ""]
+  expect read_slabs(next_frame(), stage) == [
+    "", "A2 1", "A3 1", "", "B2 1", "", "C2 1→0", "", "D1 1", "D2 stranded 1→0", "E1 1", "E2 1", "",
+  ]
   tab.hover("To B2")
   expect read_tags(next_frame(), stage, told.game())
     == Set.of(["east_scout: stranded", "D2: will drift", "west_scout: will strand"])
@@ -110,15 +114,12 @@ test "tags tell who's stranded, and what a step would strand or set adrift" {
   wait(4s)
   expect read_tags(next_frame(), stage, told.game()) == Set.of(["east_scout: stranded"])
   expect read_slabs(next_frame(), stage)
-    == ["", "A2 1", "A3 1", "", "B2 1", "", "", "", "1→0", "", "E1 1", "E2 1", ""]
+    == ["", "A2 1", "A3 1", "", "B2 1", "", "", "", "D1 1→0", "", "E1 1", "E2 1", ""]
 }
 
 test "on a shared slab, the tag is on the walker who's stranded" {
   stage = Stage(:strait, false)
-  told = replay(Setup { number: 95 }, [
-    Step { walker: :west_porter, to: 3 }, Step { walker: :east_hauler, to: 25 },
-    Step { walker: :west_hauler, to: 3 }, Step { walker: :east_porter, to: 23 },
-  ])
+  told = sharing_a2()
   game = told.game()
   expect (game.status(:west_porter), game.status(:west_hauler)) == (:walking, :stranded)
 
@@ -127,4 +128,11 @@ test "on a shared slab, the tag is on the walker who's stranded" {
   tags = next_frame().filter(label => is_tag(label) and label.distance(hauler) < 70.0)
   expect tags.size == 1 and tags[0].distance(hauler) < tags[0].distance(porter)
   expect read_tags(next_frame(), stage, game).has("west_hauler: ×")
+}
+
+test "a slab keeps its name while it has riders" {
+  stage = Stage(:strait, each(false, true))
+  _ = if stage.is_upright { open_phone(sharing_a2()) } else { resume(sharing_a2()) }
+  ridden = read_slabs(next_frame(), stage).filter(text => text.contains("→"))
+  expect ridden.map(text => "{text.cut(' ').0}") == ["A2", "G1", "G3"]
 }

@@ -36,10 +36,12 @@ pub fn lay_out(scene: Scene) -> List<Pill> {
 }
 
 fn pill_of(scene: Scene, tag: Tag) -> Pill {
+  // On the upright stage, a slab's tag leaves room for its name.
+  drop = if scene.stage.is_upright { 45.0 } else { 36.0 }
   (text, center) = match tag {
     :stranded(walker) => at_feet(scene, walker, "stranded", "×")
     :will_strand(walker) => at_feet(scene, walker, "will strand", "!")
-    :will_drift(slab) => ("will drift", scene.stage.center(slab).plus(0.0, 36.0))
+    :will_drift(slab) => ("will drift", scene.stage.center(slab).plus(0.0, drop))
   }
 
   Pill { tag, text, center }

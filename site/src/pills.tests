@@ -3,7 +3,7 @@ import ./bridge { BridgeNumber, Span, build }
 import ./game { Game }
 import ./motion { Motion }
 import ./outcome { outcome_of }
-import ./spots { pointer_tip }
+import ./spots { name_spot, plate_height, plate_width, pointer_tip, stature }
 import ./stage { Stage }
 
 data Patch { center: Point, width: F64, height: F64 }
@@ -31,8 +31,31 @@ fn kept_clear(scene: Scene, chosen: Walker) -> List<Patch> {
   patches
 }
 
+// A walker's whole figure, from its shadow to its hood, with a pack on either side.
+fn figure(scene: Scene, walker: Walker) -> Patch {
+  size = stature(walker)
+  Patch {
+    center: scene.feet(walker).plus(0.0, -21.0 * size),
+    width: 41.0 * size,
+    height: 50.0 * size,
+  }
+}
+
 fn expect_readable(scene: Scene, chosen: Walker) {
+  figures = Walker.all.map(walker => figure(scene, walker))
+  for patch in figures {
+    expect patch.width <= 2.0 * min(patch.center.x, scene.stage.width() - patch.center.x)
+    expect patch.height <= 2.0 * min(patch.center.y, scene.stage.height() - patch.center.y)
+  }
+
   var taken = kept_clear(scene, chosen)
+  for slab in scene.stage.slabs {
+    center = name_spot(scene.stage, scene.game, slab.place)
+    name = Patch { center, width: plate_width, height: plate_height }
+    expect (taken + figures).filter(other => other.overlaps(name)) == []
+    taken.push(name)
+  }
+
   for pill in lay_out(scene) {
     patch = Patch { center: pill.center, width: pill.width(), height: pill_height }
     expect taken.filter(other => other.overlaps(patch)) == []
@@ -59,7 +82,7 @@ fn is_by(scene: Scene, patch: Patch, walker: Walker, owner: Walker) -> Bool {
   })
 }
 
-test "each tag is by its own walker and no other, and hides no tag, numeral or pointer" (
+test "each tag is by just its own walker, and no tag or name clashes with anything" (
   span: Span,
   number: BridgeNumber,
   is_upright: Bool,

@@ -1,4 +1,6 @@
-// Where each walker stands in the picture, and what's under the pointer.
+// Where each walker stands in the picture, where each slab's name goes, and what's under the
+// pointer.
+import ./captions { has_riders }
 import ./game { Game }
 import ./stage { Point, Stage, slant }
 import ./walkers { Side, Walker }
@@ -21,6 +23,17 @@ pub fn spot(stage: Stage, game: Game, walker: Walker) -> Point {
 // The pointer hangs over the chosen walker's head.
 pub fn pointer_tip(stage: Stage, game: Game, walker: Walker) -> Point {
   spot(stage, game, walker).plus(0.0, -50.0 * stature(walker))
+}
+
+pub const plate_width = 26.0
+pub const plate_height = 15.0
+
+// Riders stand where a slab's name would be, so it moves to a plate at the rim. That's on whichever
+// side the walkers of other slabs can't reach.
+pub fn name_spot(stage: Stage, game: Game, slab: Place) -> Point {
+  center = stage.center(slab)
+  if not has_riders(game, slab) { return center.plus(0.0, -15.0) }
+  if stage.is_upright { center.plus(0.0, 28.0) } else { center.plus(-38.0, 15.0) }
 }
 
 // Each walker has a spot of its own on both banks. Arrivals stand between those who live there,

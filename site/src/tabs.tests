@@ -37,6 +37,14 @@ pub fn before_the_rescue() -> Story {
   replay(save.setup, save.steps[..29])
 }
 
+// The person's Porter and Hauler are on A2, and the page's are on G1 and G3.
+pub fn sharing_a2() -> Story {
+  replay(Setup { number: 95 }, [
+    Step { walker: :west_porter, to: 3 }, Step { walker: :east_hauler, to: 25 },
+    Step { walker: :west_hauler, to: 3 }, Step { walker: :east_porter, to: 23 },
+  ])
+}
+
 // A game in which both sides step at random, `count` times or until it's over.
 pub fn wander(span: Span, number: BridgeNumber, count: Int) -> Story {
   var told = Story(Setup { span, number, skill: :ruthless }), rng = random.new(number)
