@@ -1,6 +1,6 @@
 // The first bridge begins with slabs A1 to A4, which are 3, 4, 5 and 1 thick.
 import test_tabs { BrowserTab, css, wait }
-import ./tabs { heading, logbook, open_page, pick, prompt, set_out, walk }
+import ./tabs { heading, logbook, open_page, pick, prompt, resume, set_out, walk, wander }
 
 with test_tabs
 
@@ -10,6 +10,35 @@ test "each walker is offered just the slabs that bear it" {
   expect tab.texts(css(".choice")) == ["To A1", "To A2", "To A3"]
   pick(tab, "Scout")
   expect tab.texts(css(".choice")) == ["To A1", "To A2", "To A3", "To A4"]
+}
+
+test "the steps go from the west bank through the slabs by name, and so does the S key" {
+  tab = open_page()
+  set_out(tab, "strait", 95)
+  for title in ["Porter", "Hauler"] {
+    pick(tab, title)
+    walk(tab, "A2")
+  }
+
+  expect tab.texts(css(".choice")) == ["To the west bank", "To B1", "To B2"]
+  for button in ["To the west bank", "To B1", "To B2", "To the west bank"] {
+    tab.press("s")
+    expect tab.is_focused(button)
+  }
+}
+
+test "slabs are in order of letter and then number" {
+  tab = resume(wander(:strait, 9143, 25))
+  expect tab.texts(css(".choice")) == ["To B2", "To B3", "To C2", "To C4", "To D2", "To D3"]
+}
+
+test "the east bank comes last" {
+  set_time_limit(120s)
+  tab = open_page()
+  set_out(tab, "sound", 1804)
+  pick(tab, "Scout")
+  for place in ["A1", "B2", "C1", "D1", "E1"] { walk(tab, place) }
+  expect tab.texts(css(".choice")) == ["To D1", "To D2", "To the east bank"]
 }
 
 test "the page answers a step, and both are logged" {

@@ -9,7 +9,7 @@ import ./rival
 import ./sound
 import ./story { Setup, Story, replay }
 import ./walkers { Side, Walker }
-import ./web { Place }
+import ./web { Place, east_bank }
 import ./words
 
 // Only the steps are saved, and they're played again by the rules when the page opens.
@@ -60,9 +60,13 @@ pub live chosen: Walker = if @game.status(@preferred) == :walking {
   Side.west.party().last_where(walker => @game.status(walker) == :walking) else @preferred
 }
 
-// What each of the chosen walker's steps would do.
+// What each of the chosen walker's steps would do, from the west bank to the east. Slabs are
+// numbered in the order of their names.
 pub live choices: List<Outcome> = if @is_your_move {
-  @game.steps().filter(step => step.walker == @chosen).filter_map(step => outcome_of(@game, step))
+  @game.steps()
+    .filter(step => step.walker == @chosen)
+    .sorted_by(step => (step.to == east_bank, step.to))
+    .filter_map(step => outcome_of(@game, step))
 } else {
   []
 }
