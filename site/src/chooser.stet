@@ -42,7 +42,10 @@ pub view Chooser(on.close) {
       </label>
       <label>
         "Bridge number"
-        <input inputmode="numeric" value={edit @number}/>
+        <input inputmode="numeric" aria-invalid={@number is none} value={edit @number}/>
+        if @number is none {
+          <small class="danger" role="alert">"Enter a whole number from 1 to 9999."</small>
+        }
         <small>
           "The same water and number always give the same bridge, so a friend can try yours."
         </small>

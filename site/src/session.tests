@@ -27,13 +27,19 @@ test "a new crossing replaces one whose step is still playing out" {
   expect logbook(tab).is_empty() and heading(tab) == "Your move"
 }
 
-test "a bad number can't be used, and Cancel keeps the game" {
+test "a bad number is explained and can't be used, and Cancel keeps the game" {
   tab = open_page()
   walk(tab, "A3")
   tab.click("New crossing")
-  for number in ["0", "10000", "ice", ""] {
-    tab.type(css("dialog input"), number)
-    expect tab.is_disabled("Set out")
+  advice = "Enter a whole number from 1 to 9999."
+  expect not tab.is_visible(advice)
+  for good in ["1", "9999"] {
+    for bad in ["0", "10000", "ice", "", "-1", "1.5"] {
+      tab.type(css("dialog input"), good)
+      expect tab.is_enabled("Set out") and not tab.is_visible(advice)
+      tab.type(css("dialog input"), bad)
+      expect tab.is_disabled("Set out") and tab.is_visible(advice)
+    }
   }
 
   tab.click("Cancel")
