@@ -124,9 +124,10 @@ p { margin: 0 }
 /* On a phone, the tools, the whole picture, the steps and the status line share the first screen. */
 @media (max-width: 700px) {
   main { gap: 4px; max-width: 480px; padding: 4px 4px 48px }
-  h1, .turn h2 { font-size: 1rem }
 
-  .masthead { display: grid; grid-template-columns: 1fr auto; gap: 0 4px; padding-left: 4px }
+  /* The title keeps to one line in any font, since a second would push the status line down. */
+  h1 { overflow: hidden; font-size: 0.875rem; text-overflow: ellipsis; white-space: nowrap }
+  .masthead { display: grid; grid-template-columns: minmax(0, 1fr) auto; gap: 0 4px; padding-left: 4px }
   .setup { grid-row: 2; font-size: 0.7rem; line-height: 1.1 }
   .tools { grid-area: 1 / 2 / 3; flex-wrap: nowrap; gap: 0 }
   .tools button { flex-direction: column; gap: 0; min-width: 36px; height: 42px; padding: 0 4px; font-size: 0.7rem }
@@ -141,7 +142,7 @@ p { margin: 0 }
 
   .controls, .notes { grid-template-columns: minmax(0, 1fr); gap: 4px }
   .controls > .turn { position: relative; gap: 2px; padding: 2px 6px }
-  .turn h2 { line-height: 30px }
+  .turn h2 { font-size: 1rem; line-height: 30px }
   .turn .choices { gap: 4px; min-height: 36px }
   .choice { padding-inline: 6px }
   .finish { position: absolute; top: 2px; right: 6px; height: 30px; min-height: 0 }
