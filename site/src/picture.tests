@@ -136,3 +136,11 @@ test "a slab keeps its name while it has riders" {
   ridden = read_slabs(next_frame(), stage).filter(text => text.contains("→"))
   expect ridden.map(text => "{text.cut(' ').0}") == ["A2", "G1", "G3"]
 }
+
+test "a tap's preview stays on the canvas once the finger has lifted" {
+  (told, stage) = (before_the_rescue(), Stage(:narrows, true))
+  tab = open_phone(told)
+  tab.tap("To B2")
+  expect read_tags(next_frame(), stage, told.game())
+    == Set.of(["east_scout: stranded", "D2: will drift", "west_scout: will strand"])
+}
