@@ -2,7 +2,7 @@
 
 A game against the page, drawn on a canvas. Two parties cross a web of ice slabs in opposite directions, and every step melts ice that both of them need. Each has a Scout, a Porter and a Hauler, who weigh 1, 2 and 3. The side that delivers the most weight wins, and there's never enough ice for everyone.
 
-Pick one of your orange walkers, and then a ringed slab. Point at a slab first to see what the step would melt, set adrift or strand. The buttons below the picture do the same, and the page lists its keys. **New crossing** offers three waters, three rivals and numbered bridges. There are hints and Undo, and a game outlasts a reload.
+Pick one of your orange walkers, and then a ringed slab. Point at a slab first to see what the step would melt, set adrift or strand. With a finger, tap once to see that, and again to go. The buttons below the picture do the same, and the page lists its keys. **New crossing** offers three waters, three rivals and numbered bridges. There are hints and Undo, and a game outlasts a reload.
 
 It's written in Stet, whose pages are experimental. It has been tried only in Chromium.
 
@@ -71,6 +71,10 @@ These are about calls that return, and take the bridge builder as given. That ea
 
 **The page's player** (rival and outlook): its search ends, and gives an allowed step unless the game is over. That goes for hints too. That it never panics is only tested.
 
+**"Finish for me"** (rival): when the page picks a step to take by itself, it's never one of yours while a walker of its own can move. It does pick yours when only you can move. Handing the game back, and saying so, is only tested.
+
+**A tap** (session) takes no step but the one that's previewed as it arrives. Telling a finger from a mouse, showing that preview, and that a second tap does take its step are only tested.
+
 ## What's checked as it runs
 
 - A save that can't be read, or has a number out of range, is passed over. A tab then opens the game that changed last, or else a fresh one.
@@ -85,12 +89,15 @@ These are about calls that return, and take the bridge builder as given. That ea
 - The page's player spoils a route when that pays, and wins more at a higher skill. Its search agrees with one that skips nothing, but is only a few steps deep, so neither it nor a hint is sure to be best.
 - The dotted "safest route" follows links that bear the walker to the far bank. It trades a route's length against how thin its ice is, and a slow search finds none safer.
 - In random games, each tag is at its own walker's feet, and covers no other tag, numeral or pointer. On a shared slab it's a sign: × for "stranded", and ! for "will strand".
-- In a few positions, the canvas writes the right numerals and tags in the right places. Its pixels show that they're visible, that 6, 7 and 8 differ, where slabs, links and walkers are, and which ring a step has.
+- In those games, once a step has played out, each slab's name is clear of walkers, numerals, tags and the pointer, and each walker is inside the picture.
+- In a few positions, the canvas writes the right names, numerals and tags in the right places. Its pixels show that they're visible, that 6, 7 and 8 differ, where slabs, links and walkers are, and which ring a step has.
 - The page follows its story through any two of a step, Undo, a reload and a new crossing. Two tabs each follow their own.
 - After any two of a key, a move of the pointer and a hint, Enter takes no step but the one that's previewed.
-- The previews, the logbook's words, the score, the keys and saving.
+- After any two of a tap, a hint, the S key and a move of the mouse, a tap takes the step that's in the status line, and only previews any other.
+- What's in view on both sizes of phone, at the start on each water, at an end, and with the longest rows of buttons.
+- The previews, the logbook's words, the score, the keys, the buttons' order, bad bridge numbers and saving.
 
-The scenery and the ring along a bank were checked only by eye, and nobody has listened to the sound.
+The scenery and the ring along a bank were checked only by eye, and nobody has listened to the sound. Touch has been tried only with Chromium's simulated fingers.
 
 ## The code
 
@@ -103,7 +110,7 @@ It's all in site/src.
 | What a step did, and its words | outcome, words, captions |
 | Where things are, and how they move | stage, spots, motion, scene, pills |
 | Drawing | picture, scenery, floes, figures, marks, pen |
-| State | story, session, sound |
+| State | story, session, presses, sound |
 | Views | app, board, panels, chooser, ending, guide |
 
 The page uses Stet's look, icons, dialog and shortcuts. It leaves out extra/undo, since the list of steps that's logged and saved is already the history. It leaves out toasts and tooltips too, since previews and refusals share one status line, which never covers the ice.
