@@ -2,7 +2,7 @@
 
 A game against the page, drawn on a canvas. Two parties cross a web of ice slabs in opposite directions, and every step melts ice that both of them need. Each has a Scout, a Porter and a Hauler, who weigh 1, 2 and 3. The side that delivers the most weight wins, and there's never enough ice for everyone.
 
-Pick one of your orange walkers, and then a ringed slab. Point at a slab first to see what the step would melt, set adrift or strand. With a finger, tap once to see that, and again to go. The buttons below the picture do the same, and the page lists its keys. **New crossing** offers three waters, three rivals and numbered bridges. There are hints and Undo, and a game outlasts a reload.
+Pick one of your orange walkers, and then a ringed slab. Point at a slab first to see what the step would melt, set adrift or strand. With a finger, tap once to see that, and again to go. The buttons below the picture do the same, and the page lists its keys. **New crossing** offers three waters, three rivals and numbered bridges. Play one crossing, or a match of two legs for your record. There are hints and Undo, and a game outlasts a reload.
 
 It's written in Stet, whose pages are experimental. It has been tried only in Chromium.
 
@@ -20,7 +20,7 @@ It's written in Stet, whose pages are experimental. It has been tried only in Ch
 
 SPEC.md leaves the rest open, and this is what was decided:
 
-- A turn is one step by one walker, and you go first. There's no passing, but a side that can't move is skipped. The game ends when neither can, and equal weights tie.
+- A turn is one step by one walker, and you go first, except in a match's return leg. There's no passing, but a side that can't move is skipped. The game ends when neither can, and equal weights tie.
 - Walkers may share a slab that's at least as thick as their total weight. What its riders will melt is already spoken for, so a route counts only the ice that's to spare.
 - A walker may step backward, even onto its own bank. One that has crossed stays there.
 - A stranded walker stays put, but "stranded" isn't final. If its slab drifts, it goes home, and walks again if there's a route from there.
@@ -28,12 +28,33 @@ SPEC.md leaves the rest open, and this is what was decided:
 - Each tab plays its own game, and keeps it through a reload. A new tab opens the game that changed last, so that's the only one that outlasts its tab.
 - A water and a number always give the same bridge, in later versions too, since a save holds only its setup and steps. A new kind of bridge needs a new water.
 
+## Matches, and the record
+
+1. Both legs of a match start on exactly the same ice, and keep all the rules of a crossing. You open the first, and the page opens the return leg once you ask for it.
+2. A match's totals are exactly the weight delivered in its two legs. The larger total wins, and equal totals tie.
+3. The record holds only finished matches that were played without help, each once. A counted result is never changed or lost by later play.
+
+- "New crossing" opens on the kind of game that's being played, and the last card's buttons keep that kind. A fresh page plays one crossing, and a save from before there were matches opens as one.
+- Undo works within a leg, even at the first leg's card. It never takes back the page's opening step or goes back into the first leg, and it's disabled once the match's last step is taken.
+- A hint given or a step undone makes that match practice for good. A key that does nothing isn't help, and nor are previews and "Finish for me".
+- A match counts as its last step is taken, unless it's practice. Each water, number and rival counts once, and the first result that's counted stands. Single crossings never count.
+- The last card says the first of these that was true as the match ended: it was practice, the record already had it, the record couldn't be saved, or it was added. It says the same after a reload.
+- All tabs share one record, which outlasts them and is kept apart from the games.
+
+The ticket left these open, and this is what was decided:
+
+- The last card gives each leg's score with your weight first, whoever won.
+- A result that couldn't be saved isn't counted, then or later, so that bridge and rival can be played for the record again.
+- Each result is stored by itself. One that can't be read is as if it had never been played, and the others stand.
+- A match that's open in two tabs is two games from then on, so help in one doesn't make the other practice. The hint that makes a match practice counts as a change, so a new tab opens that match.
+
 ## The controls
 
 - A tap never takes a step other than the one that's already previewed, whether by a tap, a hint, the mouse or the keys. A tap on any other allowed step previews it, and the status line then ends "Tap again to go." Slabs, banks and step buttons all work alike.
 - A tap's preview has no time limit. Picking a walker, a hint, a refused step, Undo and a new crossing each drop it, and a tap on the open sea doesn't.
 - A mouse, a pen or Enter takes a step at once, even on a device with a touch screen.
 - At 375×667 and 390×800, the whole picture, the tools, the step buttons and three lines of the status line are in view together. Nothing covers the ice, and a preview moves neither the picture nor a button. A longer preview runs on downward, and a shorter screen gets a smaller picture.
+- On those phones, a match's line and all of each card are in view as well, and every choice in "New crossing" fits its field. No card covers ice at any size.
 - "Finish for me" is offered whenever it's your move and the page can't move. It plays your side by a search that can miss the best score. It stops as soon as a boat lets the page move again, and the status line says so if your move comes again.
 - The step buttons go from the west bank, through the slabs by letter and number, to the east bank. The S key follows that order.
 - Every slab shows its name, clear of walkers, numerals and tags, even while someone stands on it.
