@@ -25,14 +25,14 @@ fn load(places: Places, place: Place) -> Int {
   Walker.all.sum(walker => if places[Int(walker)] == place { Int(walker.weight) } else { 0 })
 }
 
-// Everyone starts on their own bank, and the west moves first.
-pub fn Game.new(ice: Ice) -> Game {
+// Everyone starts on their own bank, and the opener moves first.
+pub fn Game.new(ice: Ice, opener: Side = :west) -> Game {
   claim every walker: Walker { result.place(walker) == walker.side.home }
   claim identical(result.ice, ice)
-  claim (result.turn() == Side.west) == result.can_move(:west)
+  claim (result.turn() == opener) == result.can_move(opener)
 
   places: Places = [west_bank, west_bank, west_bank, east_bank, east_bank, east_bank]
-  Game { ice, places, last_mover: :east }
+  Game { ice, places, last_mover: opener.other() }
 }
 
 pub fn Game.place(self, walker: Walker) -> Place { @places[Int(walker)] }

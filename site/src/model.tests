@@ -147,8 +147,9 @@ fn expect_sound_route(game: Game, model: Model, walker: Walker) {
 // The events that the numbered bridges seldom show.
 type Rarity = drift | rescue | shared_boat | second_chance | rescued_but_stranded | skipped_turn
 
-fn play_beside_model(ice: Ice, edit rng: Rng) -> List<Rarity> {
-  var game = Game(ice), model = model_of(ice), met = List<Rarity>()
+fn play_beside_model(ice: Ice, opener: Side, edit rng: Rng) -> List<Rarity> {
+  var game = Game(ice, opener: opener), met = List<Rarity>()
+  var model = Model { ..model_of(ice), due: Int(opener) }
   expect_same_position(game, model)
   while rng.choice(game.steps()) is some(step) {
     outcome = outcome_of(game, step) else panic("a step that was offered has no outcome")
@@ -178,7 +179,7 @@ fn play_beside_model(ice: Ice, edit rng: Rng) -> List<Rarity> {
 
 test "a random game follows the model to its end" (span: Span, number: BridgeNumber, seed: u16) {
   var rng = random.new(seed)
-  _ = play_beside_model(build(span, number), edit rng)
+  for opener in Side.all { _ = play_beside_model(build(span, number), opener, edit rng) }
 }
 
 // A few slabs, joined anyhow. It may have dead ends, open water, loose slabs, or banks that touch.
@@ -191,7 +192,11 @@ fn tangle(edit rng: Rng) -> Ice {
 }
 
 test "games on small, odd bridges follow the model, and meet every rare event" {
+  opener = each(Side.all)
   var rng = random.new(1), met = List<Rarity>()
-  for _ in 0..1000 { met.append(play_beside_model(tangle(edit rng), edit rng)) }
+  for _ in 0..1000 {
+    met.append(play_beside_model(tangle(edit rng), opener, edit rng))
+  }
+
   expect Rarity.all.filter(rarity => met.count(other => other == rarity) < 5) == []
 }

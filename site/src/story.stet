@@ -4,12 +4,18 @@ import ./bridge { BridgeNumber, Span, build }
 import ./game { Game, Step }
 import ./outcome { Outcome, outcome_of }
 import ./rival { Skill }
+import ./walkers { Side }
 
 pub data Setup is Json { span: Span = :strait, number: BridgeNumber = 373, skill: Skill = :gentle }
 
-pub type Story { pub readonly setup: Setup, start: Game, pub readonly outcomes: List<Outcome> }
+pub type Story {
+  pub readonly setup: Setup,
+  pub readonly opener: Side,
+  pub readonly start: Game,
+  pub readonly outcomes: List<Outcome>,
+}
   // It starts on its own bridge, and each step is taken from where the one before it left off.
-  claim identical(@start, Game(build(@setup.span, @setup.number)))
+  claim identical(@start, Game(build(@setup.span, @setup.number), opener: @opener))
   claim every i, outcome in @outcomes {
     identical(outcome_of(game_after(@start, @outcomes, i), outcome.step), some(outcome))
   }
@@ -20,10 +26,15 @@ spec fn game_after(start: Game, outcomes: [Outcome], step_count: Int) -> Game {
   if step_count == 0 { start } else { outcomes[step_count - 1].after }
 }
 
-pub fn Story.new(setup: Setup) -> Story {
-  claim result.setup == setup and result.outcomes.is_empty()
+pub fn Story.new(setup: Setup, opener: Side = :west) -> Story {
+  claim result.setup == setup and result.opener == opener and result.outcomes.is_empty()
 
-  Story { setup, start: Game(build(setup.span, setup.number)), outcomes: [] }
+  Story {
+    setup,
+    opener,
+    start: Game(build(setup.span, setup.number), opener: opener),
+    outcomes: [],
+  }
 }
 
 // How things stand now.
@@ -40,7 +51,7 @@ pub fn Story.play(edit self, step: Step) -> Bool {
   claim result == (old self).game().allows(step)
   claim if not result { identical(self, old self) }
   claim if result {
-    @setup == old @setup and @steps() == (old self).steps() + [step]
+    @setup == old @setup and @opener == old @opener and @steps() == (old self).steps() + [step]
   }
 
   outcome = outcome_of(@game(), step) else return false
@@ -49,14 +60,15 @@ pub fn Story.play(edit self, step: Step) -> Bool {
 }
 
 // Plays the steps in order, as far as the first that isn't allowed.
-pub fn replay(setup: Setup, steps: [Step]) -> Story {
+pub fn replay(setup: Setup, steps: [Step], opener: Side = :west) -> Story {
   spec kept = result.outcomes.size
-  claim result.setup == setup and kept <= steps.size and result.steps() == steps[..kept]
+  claim result.setup == setup and result.opener == opener
+  claim kept <= steps.size and result.steps() == steps[..kept]
   claim kept == steps.size or not result.game().allows(steps[kept])
 
-  var story = Story(setup)
+  var story = Story(setup, opener: opener)
   for i, step in steps {
-    invariant story.setup == setup and story.steps() == steps[..i]
+    invariant story.setup == setup and story.opener == opener and story.steps() == steps[..i]
 
     if not story.play(step) { break }
   }
@@ -68,7 +80,7 @@ pub fn replay(setup: Setup, steps: [Step]) -> Story {
 pub fn Story.undo(edit self) -> Step? {
   spec was = old @outcomes
   claim (result is none) == every outcome in was { outcome.step.walker.side == :east }
-  claim @setup == old @setup and @outcomes.size <= was.size
+  claim @setup == old @setup and @opener == old @opener and @outcomes.size <= was.size
   claim identical(@outcomes[..], was[..@outcomes.size])
   claim result == was.get(@outcomes.size)?.step
   claim every i in @outcomes.size..was.size {
@@ -81,17 +93,20 @@ pub fn Story.undo(edit self) -> Step? {
   step
 }
 
-// A save holds just the setup and the steps, and those give the whole story back.
+// A save holds just the setup, who opened and the steps, and those give the whole story back.
 pub proof fn a_replay_loses_nothing(story: Story) {
-  claim if replay(story.setup, story.steps()) returns again { identical(again, story) }
+  claim if replay(story.setup, story.steps(), opener: story.opener) returns again {
+    identical(again, story)
+  }
 
-  if replay(story.setup, story.steps()) returns again {
+  if replay(story.setup, story.steps(), opener: story.opener) returns again {
     same_steps_same_outcomes(again, story, again.outcomes.size)
   }
 }
 
 proof fn same_steps_same_outcomes(a: Story, b: Story, count: Int) {
-  require a.setup == b.setup and 0 <= count <= min(a.outcomes.size, b.outcomes.size)
+  require a.setup == b.setup and a.opener == b.opener
+  require 0 <= count <= min(a.outcomes.size, b.outcomes.size)
   require every i in 0..count { a.outcomes[i].step == b.outcomes[i].step }
   claim every i in 0..count { identical(a.outcomes[i], b.outcomes[i]) }
 

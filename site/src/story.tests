@@ -14,3 +14,9 @@ test "Undo goes back one of the west's steps at a time, as far as the start" {
   expect story.undo() == west and story == Story(Setup {})
   expect story.undo() is none
 }
+
+test "when the east opens, the west has to wait, and Undo leaves the opening step" {
+  expect replay(Setup {}, [west], opener: :east).steps() == []
+  var story = replay(Setup {}, [east, west], opener: :east)
+  expect story.undo() == west and story.undo() is none and story.steps() == [east]
+}
