@@ -44,6 +44,8 @@ p { margin: 0 }
 .setup { color: #a5bad3 }
 .tools { display: flex; flex-wrap: wrap; align-self: center; gap: 4px; margin-left: auto }
 
+.standing { margin: -8px 0 -4px; font-weight: 600; color: #c9dcf0 }
+
 .board { position: relative; -webkit-tap-highlight-color: transparent }
 
 .ending {

@@ -10,6 +10,7 @@ import ./presses
 import ./session
 import ./sound
 import ./walkers { Walker }
+import ./words
 
 with Lettering = CanvasLettering {}
 
@@ -51,6 +52,9 @@ view Page() {
     on.pointerdown={presses.begin(event)}
   >
     <Masthead/>
+    if session.contest.kind == :two_legs {
+      <p class="standing">{words.standing(session.contest)}</p>
+    }
     <div class="board">
       <Board/>
       if session.is_over { <Ending/> }

@@ -1,6 +1,7 @@
 // The dialog in which a new crossing is set up.
 import widgets/dialog
 import ./bridge { BridgeNumber, Span }
+import ./contest { Kind }
 import ./rival { Skill }
 import ./session
 import ./story { Setup }
@@ -14,10 +15,11 @@ table manner(skill: Skill) -> Str {
 pub view Chooser(on.close) {
   var span = session.setup.span
   var skill = session.setup.skill
+  var kind = session.contest.kind
   var number: BridgeNumber? = session.random_number()
 
   fn set_out() {
-    session.begin(Setup { span: @span, skill: @skill, number: @number else return })
+    session.begin(Setup { span: @span, skill: @skill, number: @number else return }, @kind)
     on.close()
   }
 
@@ -38,6 +40,12 @@ pub view Chooser(on.close) {
           for choice in Skill.all {
             <option value={choice.name}>"{choice.title}: {manner(choice)}"</option>
           }
+        </select>
+      </label>
+      <label>
+        "Play"
+        <select value={edit @kind}>
+          for choice in Kind.all { <option value={choice.name}>{choice.title}</option> }
         </select>
       </label>
       <label>

@@ -2,18 +2,22 @@
 import json { Json }
 import storage
 import ./bridge { BridgeNumber }
+import ./contest { Contest, Kind, replay_crossing, replay_match }
 import ./game { Step }
 import ./motion { Motion }
 import ./outcome { Outcome, outcome_of }
 import ./rival
 import ./sound
-import ./story { Setup, Story, replay }
+import ./story { Setup }
 import ./walkers { Side, Walker }
 import ./web { Place, east_bank }
 import ./words
 
 // Only the steps are saved, and they're played again by the rules when the page opens.
-data Saved is Json { setup: Setup = Setup {}, steps: List<Step> = [] }
+data Saved is Json { setup: Setup = Setup {}, steps: List<Step> = [], two_legs: SavedMatch? = none }
+
+// What a match saves besides its first leg.
+data SavedMatch is Json { return_steps: List<Step>?, is_practice: Bool }
 
 // It's `stopped` from when the page can move again until the person's next step.
 pub type Finishing = off | under_way | stopped
@@ -25,7 +29,8 @@ live own_save = storage.slot("own-crossing", Saved {}, area: :session)
 live latest_save = storage.slot("crossing", Saved {})
 live saved = @own_save.found else @latest_save.value
 
-pub var story = replay(@saved.setup, @saved.steps)
+pub var contest = reopen(@saved)
+pub live story = @contest.story()
 pub live setup = @story.setup
 
 // The answer to something that the person tried, such as a step onto thin ice.
@@ -51,7 +56,7 @@ live is_finishing = @finishing == :under_way
 pub live is_your_move = @turn == Side.west and not play_out.running and not @is_finishing
 pub live is_over = @turn is none
 
-pub live can_undo = @story.outcomes.any(outcome => outcome.step.walker.side == :west)
+pub live can_undo = @contest.can_undo()
 
 // When the walker who was chosen can't go on, the heaviest one who can takes over.
 pub live chosen: Walker = if @game.status(@preferred) == :walking {
@@ -83,15 +88,24 @@ pub live can_finish = @is_your_move and not @game.can_move(:east)
 
 pub fn random_number() -> BridgeNumber { 1 + Random.below(9999) }
 
-pub fn begin(next: Setup) {
-  @story = Story(next)
+pub fn begin(next: Setup, kind: Kind) {
+  @contest = Contest(next, kind)
+  note_fresh_ice()
+}
+
+pub fn begin_return_leg() {
+  @contest.begin_return_leg()
+  note_fresh_ice()
+}
+
+fn note_fresh_ice() {
   @preferred = :west_hauler
   note_rewind()
 }
 
 // Takes back the person's last step, and all that the page has done since.
 pub fn undo() {
-  undone = @story.undo() else return
+  undone = @contest.undo() else return
   @preferred = undone.walker
   note_rewind()
 }
@@ -103,14 +117,28 @@ fn note_rewind() {
 }
 
 fn note_change() {
-  @own_save.set(to_save())
-  @latest_save.set(to_save())
+  save()
   @hint = none
   @notice = ""
   look_away()
 }
 
-fn to_save() -> Saved { Saved { setup: @setup, steps: @story.steps() } }
+fn save() {
+  @own_save.set(to_save())
+  @latest_save.set(to_save())
+}
+
+fn to_save() -> Saved {
+  first = Saved { setup: @setup, steps: @contest.first_leg.steps() }
+  if @contest.kind == :one_crossing { return first }
+  return_steps = @contest.return_leg.map(leg => leg.steps())
+  Saved { ..first, two_legs: SavedMatch { return_steps, is_practice: @contest.is_practice } }
+}
+
+fn reopen(found: Saved) -> Contest {
+  rest = found.two_legs else return replay_crossing(found.setup, found.steps)
+  replay_match(found.setup, found.steps, rest.return_steps, rest.is_practice)
+}
 
 // Another tab may replace the latest save before anything has changed in this one.
 task keep_the_opened_game {
@@ -151,7 +179,9 @@ fn look_away() {
 
 pub fn give_hint() {
   if not @is_your_move { return }
-  step = rival.choose(@game, :ruthless) else return
+  was_practice = @contest.is_practice
+  step = @contest.hint() else return
+  if @contest.is_practice != was_practice { save() }
   choose(step.walker)
   @hint = step
 }
@@ -184,7 +214,7 @@ pub fn tap(to: Place) {
 }
 
 fn take_step(step: Step) {
-  if not @story.play(step) { panic("the step isn't allowed") }
+  if not @contest.play(step) { panic("the step isn't allowed") }
   outcome = @story.outcomes[@story.outcomes.size - 1]
   if @finishing == :stopped and step.walker.side == :west { @finishing = :off }
   if @is_finishing and outcome.after.can_move(:east) { @finishing = :stopped }

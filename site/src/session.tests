@@ -1,6 +1,7 @@
 import random { Rng }
 import test_tabs { BrowserTab, becomes_true, css, wait }
 import ./bridge { Span }
+import ./story { Story }
 import ./tabs { first_save, heading, logbook, open_page, pick, set_out, walk }
 
 with test_tabs

@@ -1,5 +1,6 @@
 // The sentences that the page says. The person leads the west, and the page leads the east.
 import ./bridge { Span }
+import ./contest { Contest }
 import ./game { Game, Step }
 import ./outcome { Outcome }
 import ./outlook { safest_route }
@@ -107,6 +108,30 @@ pub fn verdict(game: Game) -> Text {
     some(:east) => "The page wins, {theirs} to {yours}"
     none => "A tie, {yours} all"
   }
+}
+
+pub fn standing(contest: Contest) -> Text {
+  leg = if contest.return_leg is none { 1 } else { 2 }
+  practice = if contest.is_practice { " · Practice" } else { "" }
+  "Leg {leg} of 2 · You {contest.total(:west)}, the page {contest.total(:east)}{practice}"
+}
+
+pub fn first_leg_score(game: Game) -> Text {
+  "First leg: you {game.score(:west)}, the page {game.score(:east)}"
+}
+
+pub fn match_verdict(contest: Contest) -> Text {
+  (yours, theirs) = (contest.total(:west), contest.total(:east))
+  match contest.leader() {
+    some(:west) => "You win the match, {yours} to {theirs}"
+    some(:east) => "The page wins the match, {theirs} to {yours}"
+    none => "The match is a tie, {yours} all"
+  }
+}
+
+pub fn leg_scores(first: Game, second: Game) -> Text {
+  scores = [first, second].map(leg => "{leg.score(:west)} to {leg.score(:east)}")
+  "For you, the legs went {listed(scores)}."
 }
 
 // The thickness of each slab that's left, for someone who can't see the canvas.

@@ -1,0 +1,153 @@
+// Matches, as they're played on the page.
+import test_tabs { css, wait }
+import ./legs {
+  card, march, open_the_opener, play_the_tie, set_out_for, settle, standing, tie_the_match,
+  turn_round, win_the_first_leg,
+}
+import ./tabs { first_save, heading, logbook, open_page, prompt }
+
+with test_tabs
+
+const tie: List<Text> = ["The match is a tie, 2 all", "For you, the legs went 2 to 0 and 0 to 2."]
+
+test "a match waits between its legs, begins again on the same ice, and ends for good" {
+  set_time_limit(120s)
+  tab = open_the_opener()
+  fresh_ice = tab.attribute(css("canvas"), "aria-label")
+  expect standing(tab) == "Leg 1 of 2 · You 0, the page 0"
+  win_the_first_leg(tab)
+  for _ in 0..2 {
+    expect card(tab) == ["First leg: you 2, the page 0"]
+    expect tab.texts(css(".ending button")) == ["Play the return leg"]
+    expect standing(tab) == "Leg 1 of 2 · You 2, the page 0"
+    wait(1m)
+    tab.reload()
+  }
+
+  tab.click("Play the return leg")
+  expect logbook(tab).is_empty() and heading(tab) == "The page's move"
+  expect tab.attribute(css("canvas"), "aria-label") == fresh_ice
+  expect tab.texts(css(".walker small")) == List.filled(6, "at home")
+  settle(tab)
+  expect logbook(tab) == ["The page's Hauler steps to E3."] and tab.is_disabled("Undo")
+  expect standing(tab) == "Leg 2 of 2 · You 2, the page 0"
+
+  tie_the_match(tab)
+  tab.press("u")
+  for _ in 0..2 {
+    for shown in [tab, open_page()] {
+      expect card(shown) == tie and logbook(shown).size == 10 and shown.is_disabled("Undo")
+      expect standing(shown) == "Leg 2 of 2 · You 2, the page 2"
+    }
+
+    tab.reload()
+  }
+
+  tab.click("Another bridge")
+  expect standing(tab) == "Leg 1 of 2 · You 0, the page 0"
+    and not tab.has_text(css(".setup"), "No. 45 ")
+}
+
+test "the page opens the return leg just once, whenever the reload comes" {
+  set_time_limit(120s)
+  tab = open_the_opener()
+  win_the_first_leg(tab)
+  tab.click("Play the return leg")
+  wait(each(0s, 300ms))
+  tab.reload()
+  settle(tab)
+  expect logbook(tab) == ["The page's Hauler steps to E3."]
+}
+
+test "Undo in the return leg stops at the page's opening step, and makes the match practice" {
+  set_time_limit(120s)
+  tab = open_the_opener()
+  win_the_first_leg(tab)
+  turn_round(tab)
+  march(tab, "Hauler", ["A1"])
+  tab.click("Undo")
+  tab.press("u")
+  for _ in 0..2 {
+    expect logbook(tab) == ["The page's Hauler steps to E3."] and tab.is_disabled("Undo")
+    expect standing(tab) == "Leg 2 of 2 · You 2, the page 0 · Practice"
+    tab.reload()
+  }
+
+  tie_the_match(tab)
+  expect card(tab) == tie
+  tab.click("Try this bridge again")
+  expect standing(tab) == "Leg 1 of 2 · You 0, the page 0"
+  play_the_tie(tab)
+  expect card(tab) == tie
+}
+
+test "a hint, or Undo at the first leg's card, makes both legs practice" {
+  set_time_limit(120s)
+  tab = open_the_opener()
+  if each(true, false) {
+    tab.click("Hint")
+    tab.reload()
+    for shown in [tab, open_page()] {
+      expect standing(shown) == "Leg 1 of 2 · You 0, the page 0 · Practice"
+    }
+
+    win_the_first_leg(tab)
+  } else {
+    win_the_first_leg(tab)
+    tab.click("Undo")
+    expect tab.texts(css(".west .walker small"))[1] == "on E2" and card(tab).is_empty()
+    march(tab, "Porter", ["the east bank"])
+  }
+
+  expect standing(tab) == "Leg 1 of 2 · You 2, the page 0 · Practice"
+  turn_round(tab)
+  expect standing(tab) == "Leg 2 of 2 · You 2, the page 0 · Practice"
+  tie_the_match(tab)
+  expect card(tab) == tie
+}
+
+test "the keys play a return leg, where previews and keys that do nothing aren't help" {
+  set_time_limit(120s)
+  tab = open_the_opener()
+  tab.press("u")
+  win_the_first_leg(tab)
+  tab.press("h")
+  tab.press_in("Play the return leg", "enter")
+  for key in ["h", "u"] { tab.press(key) }
+  settle(tab)
+  for key in ["u", "3", "s"] { tab.press(key) }
+  expect prompt(tab).starts_with("If you go there: Your Hauler steps to A1.")
+  for key in ["enter", "h"] { tab.press(key) }
+  settle(tab)
+  expect logbook(tab).size == 3 and standing(tab) == "Leg 2 of 2 · You 2, the page 0"
+  tab.press("h")
+  expect standing(tab) == "Leg 2 of 2 · You 2, the page 0 · Practice"
+}
+
+test "New crossing opens on the kind that's being played" {
+  tab = open_page()
+  for (playing, next) in [("one_crossing", "two_legs"), ("two_legs", "one_crossing")] {
+    expect tab.is_visible(css(".standing")) == (playing == "two_legs")
+    tab.click("New crossing")
+    expect tab.value("Play") == playing
+    tab.type("Play", next)
+    tab.click("Set out")
+  }
+
+  expect not tab.is_visible(css(".standing"))
+}
+
+test "one crossing has no match line and can still be undone, and so it is with an old save" {
+  set_time_limit(120s)
+  is_old = each(true, false)
+  tab = open_page(save: if is_old { first_save.utf8() } else { none })
+  if not is_old {
+    set_out_for(tab, "one_crossing", "narrows", 45, "wily")
+    win_the_first_leg(tab)
+  }
+
+  expect card(tab) == [if is_old { "You win, 6 to 5" } else { "You win, 2 to 0" }]
+  expect not tab.is_visible(css(".standing"))
+  tab.click("Undo")
+  expect heading(tab) == "Your move" and not tab.is_visible(css(".standing"))
+}
