@@ -109,10 +109,12 @@ p { margin: 0 }
 .choice:active { transform: none; scale: none }
 .choice.costly { border: 1px dashed #ff5d6c }
 
-/* The logbook and the rules. */
+/* The record, the logbook and the rules. */
 
 .notes { display: grid; grid-template-columns: 1fr 1fr; gap: 12px; color: #c9dcf0 }
 .notes h2 { margin: 4px 0 8px }
+.record { grid-column: 1 / -1 }
+.record ul { display: flex; flex-wrap: wrap; gap: 2px 48px; margin: 0; padding: 0; list-style: none }
 .logbook ol { max-height: 22rem; margin: 0; padding-left: 2.2rem; overflow-y: auto }
 .guide ul { display: grid; gap: 6px; margin: 0 0 8px; padding-left: 1.1rem }
 .guide b { color: var(--foreground) }

@@ -4,7 +4,7 @@ import ./board { Board }
 import ./chooser { Chooser }
 import ./ending { Ending }
 import ./guide { Guide }
-import ./panels { Logbook, Party, Turn }
+import ./panels { Logbook, Party, Record, Turn }
 import ./pen { CanvasLettering, Lettering }
 import ./presses
 import ./session
@@ -61,6 +61,7 @@ view Page() {
     </div>
     <div class="controls"><Party side={:west}/><Turn/><Party side={:east}/></div>
     <div class="notes">
+      <Record/>
       <Logbook/>
       <Guide>
         <details class="wide-only">

@@ -18,6 +18,7 @@ pub view Ending() {
       <div>
         <h2>{words.match_verdict(contest)}</h2>
         <p>{words.leg_scores(contest.first_leg.game(), session.game)}</p>
+        if session.receipt is some(receipt) { <p>{receipt.sentence}</p> }
       </div>
       <PlayAgain/>
     } else {

@@ -58,5 +58,24 @@ pub fn play_the_tie(tab: BrowserTab) {
   tie_the_match(tab)
 }
 
+// This is on The Sound, No. 155, against Gentle. `go` walks one walker, as `march` does.
+pub fn lead_on_the_sound(go: fn(Str, [Str])) {
+  go("Hauler", ["A2", "B3", "C2"])
+  go("Porter", ["A3"])
+  go("Hauler", ["D2", "E1", "the east bank"])
+}
+
+pub fn win_on_the_sound(go: fn(Str, [Str])) {
+  go("Porter", ["A3"])
+  go("Hauler", ["A2", "B3", "C2"])
+  go("Porter", ["A2", "B2"])
+}
+
 pub fn standing(tab: BrowserTab) -> Text { tab.texts(css(".standing")).join("") }
 pub fn card(tab: BrowserTab) -> List<Text> { tab.texts(css(".ending :is(h2, p)")) }
+
+pub const noughts = "0 won, 0 tied, 0 lost"
+
+pub fn expect_record(tab: BrowserTab, gentle: Str = noughts, wily: Str = noughts) {
+  expect tab.texts(css(".record li")) == ["Gentle: {gentle}", "Wily: {wily}", "Ruthless: {noughts}"]
+}

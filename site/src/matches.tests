@@ -1,14 +1,16 @@
 // Matches, as they're played on the page.
 import test_tabs { css, wait }
 import ./legs {
-  card, march, open_the_opener, play_the_tie, set_out_for, settle, standing, tie_the_match,
-  turn_round, win_the_first_leg,
+  card, expect_record, march, open_the_opener, play_the_tie, set_out_for, settle, standing,
+  tie_the_match, turn_round, win_the_first_leg,
 }
 import ./tabs { first_save, heading, logbook, open_page, prompt }
 
 with test_tabs
 
-const tie: List<Text> = ["The match is a tie, 2 all", "For you, the legs went 2 to 0 and 0 to 2."]
+fn tie(receipt: Str) -> List<Text> {
+  ["The match is a tie, 2 all", "For you, the legs went 2 to 0 and 0 to 2.", receipt]
+}
 
 test "a match waits between its legs, begins again on the same ice, and ends for good" {
   set_time_limit(120s)
@@ -31,12 +33,15 @@ test "a match waits between its legs, begins again on the same ice, and ends for
   settle(tab)
   expect logbook(tab) == ["The page's Hauler steps to E3."] and tab.is_disabled("Undo")
   expect standing(tab) == "Leg 2 of 2 · You 2, the page 0"
+  expect_record(tab)
 
   tie_the_match(tab)
   tab.press("u")
   for _ in 0..2 {
     for shown in [tab, open_page()] {
-      expect card(shown) == tie and logbook(shown).size == 10 and shown.is_disabled("Undo")
+      expect card(shown) == tie("Added to your record.")
+      expect logbook(shown).size == 10 and shown.is_disabled("Undo")
+      expect_record(shown, wily: "0 won, 1 tied, 0 lost")
       expect standing(shown) == "Leg 2 of 2 · You 2, the page 2"
     }
 
@@ -74,11 +79,13 @@ test "Undo in the return leg stops at the page's opening step, and makes the mat
   }
 
   tie_the_match(tab)
-  expect card(tab) == tie
+  expect card(tab) == tie("Practice, so it isn't in your record.")
+  expect_record(tab)
   tab.click("Try this bridge again")
   expect standing(tab) == "Leg 1 of 2 · You 0, the page 0"
   play_the_tie(tab)
-  expect card(tab) == tie
+  expect card(tab) == tie("Added to your record.")
+  expect_record(tab, wily: "0 won, 1 tied, 0 lost")
 }
 
 test "a hint, or Undo at the first leg's card, makes both legs practice" {
@@ -103,7 +110,8 @@ test "a hint, or Undo at the first leg's card, makes both legs practice" {
   turn_round(tab)
   expect standing(tab) == "Leg 2 of 2 · You 2, the page 0 · Practice"
   tie_the_match(tab)
-  expect card(tab) == tie
+  expect card(tab) == tie("Practice, so it isn't in your record.")
+  expect_record(tab)
 }
 
 test "the keys play a return leg, where previews and keys that do nothing aren't help" {
@@ -148,6 +156,7 @@ test "one crossing has no match line and can still be undone, and so it is with 
 
   expect card(tab) == [if is_old { "You win, 6 to 5" } else { "You win, 2 to 0" }]
   expect not tab.is_visible(css(".standing"))
+  expect_record(tab)
   tab.click("Undo")
   expect heading(tab) == "Your move" and not tab.is_visible(css(".standing"))
 }

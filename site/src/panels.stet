@@ -1,6 +1,8 @@
 // The controls and the log below the canvas. The whole game can be played from here.
 import ./outcome { Outcome }
 import ./presses
+import ./record
+import ./rival { Skill }
 import ./session
 import ./walkers { Side, Walker }
 import ./words
@@ -105,6 +107,20 @@ view Choice(outcome: Outcome) {
   >
     "To {words.place_name(session.setup.span, outcome.step.to)}"
   </button>
+}
+
+pub view Record() {
+  <section class="record">
+    <h2>"Your record"</h2>
+    <ul>
+      for skill in Skill.all {
+        won = record.count(skill, :won)
+        tied = record.count(skill, :tied)
+        lost = record.count(skill, :lost)
+        <li>"{skill.title}: {won} won, {tied} tied, {lost} lost"</li>
+      }
+    </ul>
+  </section>
 }
 
 pub view Logbook() {

@@ -6,6 +6,7 @@ import ./contest { Contest, Kind, replay_crossing, replay_match }
 import ./game { Step }
 import ./motion { Motion }
 import ./outcome { Outcome, outcome_of }
+import ./record { Receipt }
 import ./rival
 import ./sound
 import ./story { Setup }
@@ -17,7 +18,7 @@ import ./words
 data Saved is Json { setup: Setup = Setup {}, steps: List<Step> = [], two_legs: SavedMatch? = none }
 
 // What a match saves besides its first leg.
-data SavedMatch is Json { return_steps: List<Step>?, is_practice: Bool }
+data SavedMatch is Json { return_steps: List<Step>?, is_practice: Bool, receipt: Receipt? = none }
 
 // It's `stopped` from when the page can move again until the person's next step.
 pub type Finishing = off | under_way | stopped
@@ -32,6 +33,9 @@ live saved = @own_save.found else @latest_save.value
 pub var contest = reopen(@saved)
 pub live story = @contest.story()
 pub live setup = @story.setup
+
+// It's settled by a match's last step, and saved, since the record may change afterward.
+pub var receipt: Receipt? = @saved.two_legs?.receipt
 
 // The answer to something that the person tried, such as a step onto thin ice.
 pub var notice = ""
@@ -90,6 +94,7 @@ pub fn random_number() -> BridgeNumber { 1 + Random.below(9999) }
 
 pub fn begin(next: Setup, kind: Kind) {
   @contest = Contest(next, kind)
+  @receipt = none
   note_fresh_ice()
 }
 
@@ -132,7 +137,10 @@ fn to_save() -> Saved {
   first = Saved { setup: @setup, steps: @contest.first_leg.steps() }
   if @contest.kind == :one_crossing { return first }
   return_steps = @contest.return_leg.map(leg => leg.steps())
-  Saved { ..first, two_legs: SavedMatch { return_steps, is_practice: @contest.is_practice } }
+  Saved {
+    ..first,
+    two_legs: SavedMatch { return_steps, is_practice: @contest.is_practice, receipt: @receipt },
+  }
 }
 
 fn reopen(found: Saved) -> Contest {
@@ -215,6 +223,7 @@ pub fn tap(to: Place) {
 
 fn take_step(step: Step) {
   if not @contest.play(step) { panic("the step isn't allowed") }
+  if @contest.is_decided() { @receipt = record.enter(@contest) }
   outcome = @story.outcomes[@story.outcomes.size - 1]
   if @finishing == :stopped and step.walker.side == :west { @finishing = :off }
   if @is_finishing and outcome.after.can_move(:east) { @finishing = :stopped }
