@@ -46,22 +46,29 @@ p { margin: 0 }
 
 .standing { margin: -8px 0 -4px; font-weight: 600; color: #c9dcf0 }
 
-.board { position: relative; -webkit-tap-highlight-color: transparent }
+.board { position: relative; container-type: inline-size; -webkit-tap-highlight-color: transparent }
 
 .ending {
-  position: absolute;
-  inset: 10px 0 auto;
-  width: fit-content;
-  margin: auto;
+  margin-top: 12px;
   padding: 8px 24px 12px;
   border: 1px solid #6dffbe60;
   border-radius: 14px;
   background: #0e1c33e6;
-  box-shadow: 0 0 48px #6dffbe40;
   text-align: center;
 }
 
 .ending h2 { margin-bottom: 6px; font-size: 1.7rem }
+
+/* A match's last card says more, so its buttons go beside its words to keep it as short. */
+.decided { display: flex; align-items: center; justify-content: center; gap: 24px; padding-block: 6px; text-align: left }
+.decided h2 { margin: 0; font-size: 1.4rem }
+.decided p { line-height: 1.3; color: #c9dcf0 }
+.decided .choices { display: grid; flex: none; gap: 4px }
+
+/* A card is below the picture, unless the picture's sky is tall enough to hold it. */
+@container (min-width: 59rem) {
+  .ending { position: absolute; inset: 8px 0 auto; width: fit-content; margin: auto; box-shadow: 0 0 48px #6dffbe40 }
+}
 
 /* The parties, and whose turn it is. */
 
@@ -111,11 +118,11 @@ p { margin: 0 }
 
 /* The record, the logbook and the rules. */
 
-.notes { display: grid; grid-template-columns: 1fr 1fr; gap: 12px; color: #c9dcf0 }
+.notes { display: grid; grid-template: auto 1fr / 1fr 1fr; gap: 12px; color: #c9dcf0 }
 .notes h2 { margin: 4px 0 8px }
-.record { grid-column: 1 / -1 }
-.record ul { display: flex; flex-wrap: wrap; gap: 2px 48px; margin: 0; padding: 0; list-style: none }
+.record ul { margin: 0; padding: 0; list-style: none }
 .logbook ol { max-height: 22rem; margin: 0; padding-left: 2.2rem; overflow-y: auto }
+.guide { grid-area: 1 / 2 / 3 }
 .guide ul { display: grid; gap: 6px; margin: 0 0 8px; padding-left: 1.1rem }
 .guide b { color: var(--foreground) }
 .logbook li::marker { color: var(--side); font-weight: 700 }
@@ -136,15 +143,25 @@ p { margin: 0 }
   .tools { grid-area: 1 / 2 / 3; flex-wrap: nowrap; gap: 0 }
   .tools button { flex-direction: column; gap: 0; min-width: 36px; height: 42px; padding: 0 4px; font-size: 0.7rem }
 
-  /* 190px is what the others need, and 560 by 720 is the upright stage. */
-  .board { justify-self: center; width: min(100%, max(280px, (100svh - 190px) * 560 / 720)) }
+  /* A match's line takes most of its room from the gaps above the picture. */
+  main:has(.standing) { --others: 195px; padding-top: 1px }
+  .standing { margin: -5px 0 -3px; padding-left: 4px; font-size: 0.75rem; line-height: 14px }
+
+  /* --others is the height that the others need, and 560 by 720 is the upright stage. */
+  .board { justify-self: center; width: min(100%, max(280px, (100svh - var(--others, 190px)) * 560 / 720)) }
 
   /* The result takes the place of the turn's heading and buttons. */
-  .ending { position: static; width: auto; margin-top: 4px; padding: 2px 0 4px; box-shadow: none }
+  .ending { margin-top: 4px; padding: 2px 0 4px }
   .ending h2 { margin-bottom: 2px; font-size: 1.1rem }
+  .decided { justify-content: space-between; gap: 4px; margin-top: 2px; padding: 1px 4px 1px 8px }
+  .decided h2 { margin: 0; font-size: 0.85rem }
+  .decided p { font-size: 0.72rem; line-height: 1.15 }
+  .decided .choices { gap: 2px }
+  .decided button { height: 32px; min-height: 0; padding-inline: 5px; font-size: 0.72rem }
   main:has(.ending) .turn > :not(.prompt) { display: none }
 
-  .controls, .notes { grid-template-columns: minmax(0, 1fr); gap: 4px }
+  .controls, .notes { grid-template: none / minmax(0, 1fr); gap: 4px }
+  .guide { grid-area: auto }
   .controls > .turn { position: relative; gap: 2px; padding: 2px 6px }
   .turn h2 { font-size: 1rem; line-height: 30px }
   .turn .choices { gap: 4px; min-height: 36px }

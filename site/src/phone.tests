@@ -1,9 +1,14 @@
 // What a phone shows without scrolling.
+import json
 import test_tabs { BoundingBox, BrowserTab, css }
 import ./bridge { Span }
-import ./stage { Stage }
+import ./legs {
+  card, expect_record, lead_on_the_sound, set_out_for, settle, standing, win_on_the_sound,
+}
+import ./rival
+import ./stage { Stage, slant }
 import ./story { Setup, Story }
-import ./tabs { open_phone, prompt, tap_at, wander }
+import ./tabs { logbook, open_page, open_phone, open_touch_screen, prompt, save_of, tap_at, wander }
 
 with test_tabs
 
@@ -27,16 +32,32 @@ fn expect_in_view(tab: BrowserTab, span: Span, width: Int, height: Int) {
   expect not tab.overflows_horizontally(css("html"))
   canvas = tab.bounding_box(css("canvas"))
   status = BoundingBox { ..tab.bounding_box(css(".prompt")), height: three_lines }
-  for box in [canvas, status] + tab.bounding_boxes(css(":is(.tools, .board, .turn) button")) {
-    expect is_inside(box, width, height)
-  }
+  wanted = css(":is(.tools, .board, .turn) button, .standing, .ending, .ending :is(h2, p)")
+  for box in [canvas, status] + tab.bounding_boxes(wanted) { expect is_inside(box, width, height) }
 
-  for box in tab.bounding_boxes(css(".masthead, section, button, .prompt")) {
+  for box in tab.bounding_boxes(css(".masthead, .standing, section, button, .prompt")) {
     expect not box.overlaps(canvas)
   }
 
   // At this scale, a slab's thickness is written 17 pixels high.
   expect canvas.width / Stage(span, true).width() >= 0.65
+}
+
+// A practice match, which has the longest line.
+fn match_save(first_leg: Story, return_leg: Story? = none, receipt: Str = "practice") -> Text {
+  rest = json.fill(
+    `{"return_steps": ?, "is_practice": true, "receipt": ?}`,
+    return_leg.map(leg => leg.steps()),
+    receipt,
+  )
+  "{save_of(first_leg).strip_suffix("}") else panic("it isn't an object")},\"two_legs\":{rest}}"
+}
+
+fn finished_match_save(receipt: Str) -> Text {
+  first_leg = wander(:sound, 2, 546)
+  var return_leg = Story(first_leg.setup, opener: :east)
+  while rival.choose(return_leg.game(), :gentle) is some(step) { expect return_leg.play(step) }
+  match_save(first_leg, return_leg: return_leg, receipt: receipt)
 }
 
 // Besides starts and ends, these have the longest rows of buttons that there are: six slabs, or a
@@ -52,7 +73,7 @@ test "all that play needs is in view, nothing covers the ice, and a preview move
     wander(:strait, 9143, 25),
     wander(:sound, 2, 546),
   )
-  tab = open_phone(told, width: width, height: height)
+  tab = open_touch_screen(each(save_of(told), match_save(told)), width, height)
   tab.press("1")
   expect_in_view(tab, told.setup.span, width, height)
   fixtures = css("canvas, .choice")
@@ -62,4 +83,64 @@ test "all that play needs is in view, nothing covers the ice, and a preview move
     expect prompt(tab).ends_with("Tap again to go.") and tab.bounding_boxes(fixtures) == before
     expect_in_view(tab, told.setup.span, width, height)
   }
+}
+
+test "the last card of a match is in view, whatever it says of the record" {
+  (width, height) = each((375, 667), (390, 800))
+  save = finished_match_save(each("practice", "repeat", "unsaved", "added"))
+  tab = open_touch_screen(save, width, height)
+  expect card(tab).size == 3 and not tab.overflows_horizontally(css(".ending"))
+  expect_in_view(tab, :sound, width, height)
+}
+
+// The Sound's top row is as high as any ice is drawn.
+test "no card covers ice, at any size" {
+  set_time_limit(120s)
+  ended = wander(:sound, 2, 546)
+  save = each(save_of(ended), match_save(ended), finished_match_save("repeat"))
+  tab = if each(true, false) { open_touch_screen(save, 1280, 900) } else { open_page(save: save) }
+  stage = Stage(:sound, false)
+  ice_begins = (stage.center(5).y - stage.radius() * slant) / stage.height()
+  for (width, height) in [
+    (320, 568), (700, 900), (701, 900), (844, 390), (967, 600), (968, 600), (1024, 768),
+    (1920, 1080),
+  ] {
+    tab.resize(width, height)
+    (canvas, shown) = (tab.bounding_box(css("canvas")), tab.bounding_box(css(".ending")))
+    is_in_the_sky = width > 700 and shown.y + shown.height < canvas.y + canvas.height * ice_begins
+    expect is_in_the_sky or not shown.overlaps(canvas)
+    expect not tab.overflows_horizontally(css("html"))
+  }
+}
+
+fn tap_along(tab: BrowserTab, title: Str, places: [Str]) {
+  for place in places {
+    tab.tap(css(".west .walker b", text: title))
+    tab.scroll_by(css("main"), 0.0, -2000.0)
+    for _ in 0..2 { tab.tap("To {place}") }
+    settle(tab)
+    expect_in_view(tab, :sound, 375, 667)
+  }
+}
+
+test "a match is played by finger, with its line and both cards in view" {
+  set_time_limit(180s)
+  tab = open_phone(Story(Setup {}))
+  set_out_for(tab, "two_legs", "sound", 155, "gentle")
+
+  // A mouse that rests on a step button would preview it.
+  tab.hover(css("h1"))
+  lead_on_the_sound((title, places) => tap_along(tab, title, places))
+  expect card(tab) == ["First leg: you 3, the page 0"]
+  tab.tap("Play the return leg")
+  settle(tab)
+  expect logbook(tab).size == 1 and logbook(tab)[0].starts_with("The page's Porter steps to E3.")
+  win_on_the_sound((title, places) => tap_along(tab, title, places))
+  expect card(tab) == [
+    "You win the match, 3 to 2",
+    "For you, the legs went 3 to 0 and 0 to 2.",
+    "Added to your record.",
+  ]
+  expect standing(tab) == "Leg 2 of 2 · You 3, the page 2"
+  expect_record(tab, gentle: "1 won, 0 tied, 0 lost")
 }

@@ -60,14 +60,18 @@ pub fn resume(story: Story, width: Int = 1280) -> BrowserTab {
   open_page(width: width, save: save_of(story))
 }
 
-fn save_of(story: Story) -> Text {
+pub fn save_of(story: Story) -> Text {
   json.encode(Save { setup: story.setup, steps: story.steps() })
 }
 
 pub fn open_phone(story: Story, width: Int = 375, height: Int = 667) -> BrowserTab {
+  open_touch_screen(save_of(story), width, height)
+}
+
+pub fn open_touch_screen(save: Str, width: Int, height: Int) -> BrowserTab {
   tab = open_blank_tab()
   tab.add_touch_screen()
-  tab.store(:local, "crossing", save_of(story))
+  tab.store(:local, "crossing", save)
   tab.resize(width, height)
   tab.set_frame_rate(1)
   tab.visit("/")
