@@ -168,4 +168,5 @@ p { margin: 0 }
   .choice { padding-inline: 6px }
   .finish { position: absolute; top: 2px; right: 6px; height: 30px; min-height: 0 }
   .prompt { font-size: 0.875rem; line-height: 1.25rem }
+  dialog { padding-inline: 16px }
 }

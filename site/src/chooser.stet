@@ -6,8 +6,9 @@ import ./rival { Skill }
 import ./session
 import ./story { Setup }
 
+// These have to fit the field on a phone.
 table manner(skill: Skill) -> Str {
-  :gentle   => "mostly minds its own crossing"
+  :gentle   => "mostly keeps to itself"
   :wily     => "looks three steps ahead"
   :ruthless => "looks five steps ahead"
 }

@@ -144,3 +144,21 @@ test "a match is played by finger, with its line and both cards in view" {
   expect standing(tab) == "Leg 2 of 2 · You 3, the page 2"
   expect_record(tab, gentle: "1 won, 0 tied, 0 lost")
 }
+
+// A test can't see that a choice is cut off, so this allows 7.5 pixels for each character. The
+// longest was measured at 7.2, and the field's padding and arrow take 48.
+test "New crossing is in view, with room for each of its choices" {
+  (width, height) = each((375, 667), (390, 800))
+  tab = open_phone(Story(Setup {}), width: width, height: height)
+  tab.tap("New crossing")
+  tab.type(css("dialog input"), "0")
+  for box in tab.bounding_boxes(css("dialog, dialog :is(select, input, button)")) {
+    expect is_inside(box, width, height)
+  }
+
+  choices = tab.texts(css("option"))
+  expect choices.size == 8
+  for choice in choices {
+    expect 7.5 * F64(choice.char_count()) + 48.0 <= tab.bounding_box("Rival").width
+  }
+}
