@@ -160,3 +160,10 @@ test "one crossing has no match line and can still be undone, and so it is with 
   tab.click("Undo")
   expect heading(tab) == "Your move" and not tab.is_visible(css(".standing"))
 }
+
+test "How to cross explains matches and practice" {
+  tab = open_page()
+  for words in ["A match has two legs", "makes a match practice"] {
+    expect tab.has_text(css(".guide"), words)
+  }
+}
