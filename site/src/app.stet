@@ -7,12 +7,16 @@ import ./guide { Guide }
 import ./panels { Logbook, Party, Record, Turn }
 import ./pen { CanvasLettering, Lettering }
 import ./presses
+import ./record
 import ./session
 import ./sound
 import ./walkers { Walker }
 import ./words
 
 with Lettering = CanvasLettering {}
+
+// Besides the two slots that hold games, only `record.enter` writes to the browser's storage.
+claim never uses Storage.set except [record.enter, session.save, session.keep_the_opened_game]
 
 type Shortcut = pick(Walker) | next_step | hint | undo | new_crossing
 

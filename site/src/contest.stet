@@ -1,4 +1,5 @@
 // What's being played: one crossing, or a match of two legs on the same bridge.
+import ./bridge { build }
 import ./game { Step }
 import ./rival
 import ./story { Setup, Story, a_replay_loses_nothing, replay }
@@ -84,6 +85,9 @@ pub fn Contest.begin_return_leg(edit self) {
 }
 
 pub fn Contest.can_undo(self) -> Bool {
+  spec has_stepped = any step in @story().steps() { step.walker.side == :west }
+  claim result == (has_stepped and not @is_decided())
+
   not @is_decided() and @story().outcomes.any(outcome => outcome.step.walker.side == :west)
 }
 
@@ -171,17 +175,17 @@ pub fn replay_match(
   Contest { kind: :two_legs, first_leg, return_leg, is_practice }
 }
 
-pub proof fn the_legs_start_alike(contest: Contest, leg: Story) {
+// The leg that a side opens starts on the whole bridge, with everyone at home and that side to
+// move.
+pub proof fn the_legs_start_alike(contest: Contest, leg: Story, side: Side) {
   require identical(contest.return_leg, some(leg))
 
-  spec first = contest.first_leg.start
-  claim identical(leg.start.ice, first.ice)
-  claim every walker: Walker {
-    first.place(walker) == walker.side.home and leg.start.place(walker) == walker.side.home
+  spec start = if side == :west { contest.first_leg.start } else { leg.start }
+  claim if build(contest.first_leg.setup.span, contest.first_leg.setup.number) returns ice {
+    identical(start.ice, ice)
+      and (start.turn() == side) == start.can_move(side)
+      and every walker: Walker { start.place(walker) == walker.side.home }
   }
-
-  claim (first.turn() == Side.west) == first.can_move(:west)
-  claim (leg.start.turn() == Side.east) == leg.start.can_move(:east)
 }
 
 // What a save holds of a match gives the whole match back.

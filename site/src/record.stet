@@ -55,26 +55,36 @@ fn finish_of(contest: Contest) -> Finish {
 // Counts a match whose last step has just been taken.
 pub fn enter(contest: Contest) -> Receipt {
   proved require contest.is_decided()
+
+  receipt = store(contest)
+  @results = read_all()
+  receipt
+}
+
+// This asks the storage and not `results`, which may not have heard from another tab yet.
+fn store(contest: Contest) -> Receipt {
+  proved require contest.is_decided()
   claim before Storage.set(area, written, text) {
     not contest.is_practice
       and area == :local
       and written == key_of(contest.first_leg.setup)
+      and last finish_of(contest) returned finish
       and text is some(stored)
-      and json.try_decode<Finish>(stored) == finish_of(contest)
+      and json.spells(stored, finish)
   }
-
-  // Whatever the rule above says, it never writes over a result.
-  claim before Storage.set(_, written, _) { last read(written) returned none }
 
   claim (result == :practice) == contest.is_practice
   claim (result == :repeat) == (read returned some(_))
   claim (result == :added) == (Storage.set returned true)
   claim (result == :unsaved) == (Storage.set returned false)
 
+  // Whatever the rules above say, it never writes over a result or removes one.
+  claim before Storage.set(_, written, text) {
+    text is not none and last read(written) returned none
+  }
+
   if contest.is_practice { return :practice }
   key = key_of(contest.first_leg.setup)
-  is_new = read(key) is none
-  is_saved = is_new and Storage.set(:local, key, json.encode(finish_of(contest)))
-  @results = read_all()
-  if is_saved { :added } else if is_new { :unsaved } else { :repeat }
+  if read(key) is not none { return :repeat }
+  if Storage.set(:local, key, json.encode(finish_of(contest))) { :added } else { :unsaved }
 }
