@@ -198,6 +198,7 @@ pub proof fn a_replay_loses_no_match(contest: Contest) {
     identical(again, contest)
   }
 
+  // Each leg is a story, and a story comes back whole.
   a_replay_loses_nothing(first)
   if contest.return_leg is some(leg) { a_replay_loses_nothing(leg) }
 }
