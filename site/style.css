@@ -67,7 +67,7 @@ p { margin: 0 }
 
 /* A card is below the picture, unless the picture's sky is tall enough to hold it. */
 @container (min-width: 59rem) {
-  .ending { position: absolute; inset: 8px 0 auto; width: fit-content; margin: auto; box-shadow: 0 0 48px #6dffbe40 }
+  .ending { position: absolute; inset: 10px 0 auto; width: fit-content; margin: auto; box-shadow: 0 0 48px #6dffbe40 }
 }
 
 /* The parties, and whose turn it is. */
