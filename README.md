@@ -65,7 +65,7 @@ The ticket left these open, and this is what was decided:
 **The rules,** for any ice and every step, whichever side takes it (walkers, web, ice and game):
 
 - The four rules above. A step changes no other ice and moves nobody else, and one that's refused changes nothing.
-- Each side has one walker of each weight. A game starts on the ice that it's given, with everyone at home, and you go first if you can move.
+- Each side has one walker of each weight. A game starts on the ice that it's given, with everyone at home, and the side that opens it goes first if it can move.
 - A slab's load is the total weight of those on it. Nobody stands on open water, or on a slab that's thinner than its load.
 - A step is allowed just when it's that side's turn, the walker has a route and hasn't crossed, and one link leads to a place that bears it as well as those who are there. The steps that are listed are just the allowed ones.
 - The search behind drifting and stranding finds a place if, and only if, some chain leads to it.
@@ -82,13 +82,30 @@ The ticket left these open, and this is what was decided:
 
 These proofs stop at the lists and the numerals' text. Wording the lists, choosing the step to preview or play out, and placing and drawing the tags are only tested.
 
-**The session's story** (story):
+**The story of a crossing or a leg** (story):
 
 - It's always a chain of allowed steps from the bridge of its own water and number, whatever a handler does and whatever a save holds. It never has more than 546 steps, which is far more than a real game takes.
 - Undo removes your last step and all that followed, and nothing else. A new story has no steps.
-- A replay keeps the steps as far as the first that isn't allowed. Replaying a story's own setup and steps gives that story back.
+- A replay keeps the steps as far as the first that isn't allowed. Replaying a story's own setup, opener and steps gives that story back.
 
 These are about calls that return, and take the bridge builder as given. That each button makes the right call, and that the setup and steps get to storage and back, is only tested.
+
+**A match** (contest), whose legs are stories, so that all of the above holds in both:
+
+- Both legs start on the whole of the same bridge, with everyone at home and the same rival. You open the first and the page the return leg, provided that the opener can move. That it always can is only tested, on every bridge.
+- The return leg begins only once the first is over, and the first never changes after that. Nothing changes a match once its last step is taken.
+- A side's total is exactly the weight that it has delivered in the two legs, and the larger total wins.
+- Undo works just when you've stepped in this leg and the match isn't over, and it leaves the page's opening step.
+- A hint that's given or a step that's undone makes a match practice for good. A step, the start of the return leg, and a hint or an Undo that does nothing never do.
+- Replaying a match's own steps, with whether it's practice, gives that match back.
+
+**The record** (record):
+
+- A result is stored only for a match that's over and isn't practice. It's stored under the key for that match's water, number and rival, as won, tied or lost according to the totals.
+- It's stored only if no result could be read under that key just before, and nothing else in the page writes to storage but the saving of games.
+- The answer for the last card is "practice" just for a practice match, "already has" just when a result was found, and otherwise "added" or "couldn't be saved" according to what the browser said.
+
+These too are about calls that return. That the buttons make these calls, that a match is entered at its last step, that the keys differ, reading the results back and counting them, and the words on the line and the cards are only tested. A browser has no lock on its storage, so if two tabs ended a match on the same bridge and rival within a few milliseconds, the later result could be the one that stands.
 
 **The page's player** (rival and outlook): its search ends, and gives an allowed step unless the game is over. That goes for hints too. That it never panics is only tested.
 
@@ -99,12 +116,15 @@ These are about calls that return, and take the bridge builder as given. That ea
 ## What's checked as it runs
 
 - A save that can't be read, or has a number out of range, is passed over. A tab then opens the game that changed last, or else a fresh one.
+- A saved return leg is dropped unless the first leg's steps reach its end. Opening a save never counts a result.
 - A step that isn't allowed is refused by the story. If the session should ever try one, that handler panics and the game stays as it was.
 - Outside the rules, an index or a sum that the compiler couldn't prove safe is guarded.
 
 ## What's only tested
 
-- Random games agree with a separate model, which has its own rules for melting, drifting, stranding, turns, allowed steps and the score. They're played on numbered bridges, and on small, odd ones where rescues are common.
+- Random games agree with a separate model, which has its own rules for melting, drifting, stranding, turns, allowed steps and the score. Either side opens them, and they're played on numbered bridges, and on small, odd ones where rescues are common.
+- Random matches, with hints, Undo and reloads, agree with a model that adds up each leg's deliveries.
+- Whole matches on the page, by mouse and by finger, and a return leg's first steps by the keys: the line, the cards, practice, reloads and the record. That includes two tabs that end together, a tab that missed another's result, full storage, a damaged game and a damaged record.
 - On all 29,997 bridges, the builder ends, both sides face the same ice, and no slab starts loose. Any one walker can cross, but not all six.
 - Checksums pin all of those bridges as they were first published, and a save from the first version still opens as the same game. The checksums run as native code, and with `stet test --scripts` as JavaScript too.
 - The page's player spoils a route when that pays, and wins more at a higher skill. Its search agrees with one that skips nothing, but is only a few steps deep, so neither it nor a hint is sure to be best.
@@ -115,10 +135,10 @@ These are about calls that return, and take the bridge builder as given. That ea
 - The page follows its story through any two of a step, Undo, a reload and a new crossing. Two tabs each follow their own.
 - After any two of a key, a move of the pointer and a hint, Enter takes no step but the one that's previewed.
 - After any two of a tap, a hint, the S key and a move of the mouse, a tap takes the step that's in the status line, and only previews any other.
-- What's in view on both sizes of phone, at the start on each water, at an end, and with the longest rows of buttons.
+- What's in view on both sizes of phone, at the start on each water, at an end, and with the longest rows of buttons, in a crossing and in a match. No card covers ice at eight sizes from 320 to 1920 wide.
 - The previews, the logbook's words, the score, the keys, the buttons' order, bad bridge numbers and saving.
 
-The scenery and the ring along a bank were checked only by eye, and nobody has listened to the sound. Touch has been tried only with Chromium's simulated fingers.
+The scenery and the ring along a bank were checked only by eye, and nobody has listened to the sound. That the choices in "New crossing" fit was checked by eye too, and a test only counts their characters. The fullest record, of 89,991 results, was tried once by hand, and opened in 0.7 seconds. Touch has been tried only with Chromium's simulated fingers.
 
 ## The code
 
@@ -126,12 +146,12 @@ It's all in site/src.
 
 | Part | Files |
 |-|-|
-| The rules | web, ice, walkers, game, game_lemmas |
+| The rules | web, ice, walkers, game, game_lemmas, contest |
 | Bridges, and the page's player | bridge, outlook, rival |
 | What a step did, and its words | outcome, words, captions |
 | Where things are, and how they move | stage, spots, motion, scene, pills |
 | Drawing | picture, scenery, floes, figures, marks, pen |
-| State | story, session, presses, sound |
+| State | story, session, record, presses, sound |
 | Views | app, board, panels, chooser, ending, guide |
 
-The page uses Stet's look, icons, dialog and shortcuts. It leaves out extra/undo, since the list of steps that's logged and saved is already the history. It leaves out toasts and tooltips too, since previews and refusals share one status line, which never covers the ice.
+The page uses Stet's look, icons, dialog and shortcuts. It leaves out extra/undo, since the list of steps that's logged and saved is already the history. It leaves out toasts and tooltips too, since previews and refusals share one status line, which never covers the ice. The record is three sentences, so it doesn't use extra/data_table. It's kept with `Storage`, a key for each result, since one `storage.slot` can lose a result when two tabs save together, and `storage.records` can't say at once whether it saved.
