@@ -30,7 +30,7 @@ pub view Guide(children: view()) {
       </li>
       <li>
         <b>"A hint or an Undo makes a match practice, "</b>
-        "and practice isn't recorded. Previews and “Finish for me” don't count as help."
+        "and practice isn't recorded. Previews don't count as help, and nor does having the page finish your walk."
       </li>
     </ul>
     children()
