@@ -2,7 +2,7 @@
 
 A game against the page, drawn on a canvas. Two parties cross a web of ice slabs in opposite directions, and every step melts ice that both of them need. Each has a Scout, a Porter and a Hauler, who weigh 1, 2 and 3. The side that delivers the most weight wins, and there's never enough ice for everyone.
 
-Pick one of your orange walkers, and then a ringed slab. Point at a slab first to see what the step would melt, set adrift or strand. With a finger, tap once to see that, and again to go. The buttons below the picture do the same, and the page lists its keys. **New crossing** offers three waters, three rivals and numbered bridges. Play one crossing, or a match of two legs for your record. There are hints and Undo, and a game outlasts a reload.
+Pick one of your orange walkers, and then a ringed slab. Point at a slab first to see what the step would melt, set adrift or strand. With a finger, tap once to see that, and again to go. The buttons below the picture do the same, and the page lists its keys. **New crossing** offers three waters, three rivals and numbered bridges. Play one crossing, or a match of two legs for your record, and let the page go first if you like. There are hints and Undo, and a game outlasts a reload.
 
 It's written in Stet, whose pages are experimental. It has been tried only in Chromium.
 
@@ -10,6 +10,10 @@ It's written in Stet, whose pages are experimental. It has been tried only in Ch
     stet prove          # proves the claims
     stet test           # runs the tests, some of them in Chromium
     stet release        # writes the site to site/dist
+
+## An open question
+
+Who opens a match's return leg when "The page goes first" is ticked? The ticket for that box has the page take the first step "every time the walkers start on fresh ice", which would give it both legs. But each side must open one, or the match isn't fair and the record means little. So the page opens the first leg, and **you open the return leg**. Such a match counts like any other.
 
 ## The rules
 
@@ -20,24 +24,35 @@ It's written in Stet, whose pages are experimental. It has been tried only in Ch
 
 SPEC.md leaves the rest open, and this is what was decided:
 
-- A turn is one step by one walker, and you go first, except in a match's return leg. There's no passing, but a side that can't move is skipped. The game ends when neither can, and equal weights tie.
+- A turn is one step by one walker, and you go first unless you let the page (see below). There's no passing, but a side that can't move is skipped. The game ends when neither can, and equal weights tie.
 - Walkers may share a slab that's at least as thick as their total weight. What its riders will melt is already spoken for, so a route counts only the ice that's to spare.
 - A walker may step backward, even onto its own bank. One that has crossed stays there.
 - A stranded walker stays put, but "stranded" isn't final. If its slab drifts, it goes home, and walks again if there's a route from there.
 - There's no Redo, and a game that's replaced or closed needn't be recoverable.
 - Each tab plays its own game, and keeps it through a reload. A new tab opens the game that changed last, so that's the only one that outlasts its tab.
-- A water and a number always give the same bridge, in later versions too, since a save holds only its setup and steps. A new kind of bridge needs a new water.
+- A water and a number always give the same bridge, in later versions too, since a save holds only its setup, who went first and its steps. A new kind of bridge needs a new water.
+
+## Who goes first
+
+1. A water and a number give the same ice whoever goes first, and all the rules of a crossing are kept.
+2. Undo never takes back the page's opening step.
+3. A reload never changes who went first, and never loses or repeats a step.
+
+- With "The page goes first" ticked in "New crossing", the page opens a single crossing, or a match's first leg. It steps by itself, at the rival's skill, and you still lead the orange party from the west bank.
+- The choice belongs to the game. "Try this bridge again", "Another bridge", a reload and a new tab all keep it, and only "Set out" changes it.
+- The box opens as it was when the game in play was set out, in a return leg too. It's unticked on a fresh page, and for a save from before there was a box.
+- Undo is disabled until you've taken a step of your own.
 
 ## Matches, and the record
 
-1. Both legs of a match start on exactly the same ice, and keep all the rules of a crossing. You open the first, and the page opens the return leg once you ask for it.
+1. Both legs of a match start on exactly the same ice, and keep all the rules of a crossing. Each side opens one: whoever didn't open the first opens the return leg, which begins once you ask for it.
 2. A match's totals are exactly the weight delivered in its two legs. The larger total wins, and equal totals tie.
 3. The record holds only finished matches that were played without help, each once. A counted result is never changed or lost by later play.
 
 - "New crossing" opens on the kind of game that's being played, and the last card's buttons keep that kind. A fresh page plays one crossing, and a save from before there were matches opens as one.
 - Undo works within a leg, even at the first leg's card. It never takes back the page's opening step or goes back into the first leg, and it's disabled once the match's last step is taken.
 - A hint given or a step undone makes that match practice for good. A key that does nothing isn't help, and nor are previews and "Finish for me".
-- A match counts as its last step is taken, unless it's practice. Each water, number and rival counts once, and the first result that's counted stands. Single crossings never count.
+- A match counts as its last step is taken, unless it's practice. Each water, number and rival counts once, whoever went first, and the first result that's counted stands. Single crossings never count.
 - The last card says the first of these that was true as the match ended: it was practice, the record already had it, the record couldn't be saved, or it was added. It says the same after a reload.
 - All tabs share one record, which outlasts them and is kept apart from the games.
 
@@ -54,7 +69,7 @@ The ticket left these open, and this is what was decided:
 - A tap's preview has no time limit. Picking a walker, a hint, a refused step, Undo and a new crossing each drop it, and a tap on the open sea doesn't.
 - A mouse, a pen or Enter takes a step at once, even on a device with a touch screen.
 - At 375×667 and 390×800, the whole picture, the tools, the step buttons and three lines of the status line are in view together. Nothing covers the ice, and a preview moves neither the picture nor a button. A longer preview runs on downward, and a shorter screen gets a smaller picture.
-- On those phones, a match's line and all of each card are in view as well, and every choice in "New crossing" fits its field. No card covers ice at any size.
+- On those phones, a match's line and all of each card are in view as well, and so is the whole of "New crossing", even with a bad number. Each of its choices fits its field. No card covers ice at any size.
 - "Finish for me" is offered whenever it's your move and the page can't move. It plays your side by a search that can miss the best score. It stops as soon as a boat lets the page move again, and the status line says so if your move comes again.
 - The step buttons go from the west bank, through the slabs by letter and number, to the east bank. The S key follows that order.
 - Every slab shows its name, clear of walkers, numerals and tags, even while someone stands on it.
