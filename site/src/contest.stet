@@ -18,15 +18,18 @@ pub type Contest {
   pub readonly is_practice: Bool,
 }
   // Each side opens one leg, and the return leg comes only once the first is over.
-  claim @first_leg.opener == :west
   claim if @return_leg is some(leg) {
-    leg.opener == :east and leg.setup == @first_leg.setup and @first_leg.game().turn() is none
+    leg.opener != @first_leg.opener
+      and leg.setup == @first_leg.setup
+      and @first_leg.game().turn() is none
   }
   claim @kind == :two_legs or (@return_leg is none and not @is_practice)
   // Practice is for good, nothing goes back into the first leg, and a decided match stays as it is.
   claim every method { @is_practice or not old @is_practice }
   claim every method {
-    @kind == old @kind and @first_leg.setup == old @first_leg.setup
+    @kind == old @kind
+      and @first_leg.setup == old @first_leg.setup
+      and @first_leg.opener == old @first_leg.opener
   }
   claim every method {
     if old @return_leg is not none {
@@ -37,11 +40,12 @@ pub type Contest {
     if (old self).is_decided() { identical(self, old self) }
   }
 
-pub fn Contest.new(setup: Setup, kind: Kind) -> Contest {
+pub fn Contest.new(setup: Setup, kind: Kind, opener: Side = :west) -> Contest {
   claim result.kind == kind and result.first_leg.setup == setup and not result.is_practice
   claim result.first_leg.outcomes.is_empty() and result.return_leg is none
+  claim result.first_leg.opener == opener
 
-  Contest { kind, first_leg: Story(setup), return_leg: none, is_practice: false }
+  Contest { kind, first_leg: Story(setup, opener: opener), return_leg: none, is_practice: false }
 }
 
 // The leg that's being played, or has just ended.
@@ -81,7 +85,9 @@ pub fn Contest.begin_return_leg(edit self) {
 
   claim identical(@first_leg, old @first_leg) and @is_practice == old @is_practice
 
-  if @is_between_legs() { @return_leg = Story(@first_leg.setup, opener: :east) }
+  if @is_between_legs() {
+    @return_leg = Story(@first_leg.setup, opener: @first_leg.opener.other())
+  }
 }
 
 pub fn Contest.can_undo(self) -> Bool {
@@ -101,9 +107,8 @@ pub fn Contest.undo(edit self) -> Step? {
   }
 
   // Whatever the rule above says, the page's opening step stays.
-  claim if old @return_leg is some(leg) and leg.steps().first()?.walker.side == Side.east {
-    @story().steps().first() == leg.steps().first()
-  }
+  spec opening = (old self).story().steps().first()
+  claim if opening?.walker.side == Side.east { @story().steps().first() == opening }
 
   if not @can_undo() { return none }
   @is_practice = @kind == :two_legs
@@ -147,10 +152,10 @@ pub fn Contest.leader(self) -> Side? {
   if lead > 0 { :west } else if lead < 0 { :east } else { none }
 }
 
-pub fn replay_crossing(setup: Setup, steps: [Step]) -> Contest {
+pub fn replay_crossing(setup: Setup, steps: [Step], opener: Side = :west) -> Contest {
   Contest {
     kind: :one_crossing,
-    first_leg: replay(setup, steps),
+    first_leg: replay(setup, steps, opener: opener),
     return_leg: none,
     is_practice: false,
   }
@@ -162,12 +167,13 @@ pub fn replay_match(
   steps: [Step],
   return_steps: List<Step>?,
   is_practice: Bool,
+  opener: Side = :west,
 ) -> Contest {
   claim result.kind == :two_legs and result.is_practice == is_practice
 
-  first_leg = replay(setup, steps)
+  first_leg = replay(setup, steps, opener: opener)
   return_leg: Story? = if return_steps is some(later) and first_leg.game().turn() is none {
-    replay(setup, later, opener: :east)
+    replay(setup, later, opener: opener.other())
   } else {
     none
   }
@@ -180,7 +186,7 @@ pub fn replay_match(
 pub proof fn the_legs_start_alike(contest: Contest, leg: Story, side: Side) {
   require identical(contest.return_leg, some(leg))
 
-  spec start = if side == :west { contest.first_leg.start } else { leg.start }
+  spec start = if side == contest.first_leg.opener { contest.first_leg.start } else { leg.start }
   claim if build(contest.first_leg.setup.span, contest.first_leg.setup.number) returns ice {
     identical(start.ice, ice)
       and (start.turn() == side) == start.can_move(side)
@@ -194,7 +200,13 @@ pub proof fn a_replay_loses_no_match(contest: Contest) {
 
   spec first = contest.first_leg
   spec later = contest.return_leg.map(leg => leg.steps())
-  claim if replay_match(first.setup, first.steps(), later, contest.is_practice) returns again {
+  claim if replay_match(
+    first.setup,
+    first.steps(),
+    later,
+    contest.is_practice,
+    opener: first.opener,
+  ) returns again {
     identical(again, contest)
   }
 

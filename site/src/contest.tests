@@ -2,11 +2,16 @@ import random { Rng }
 import ./bridge { BridgeNumber, Span, build }
 import ./game { Game }
 
-// A match as the ticket tells it, with a list of steps for each leg that has begun.
-data Model { setup: Setup, legs: List<List<Step>> = [[]], was_helped: Bool = false }
+// A match as the tickets tell it, with a list of steps for each leg that has begun.
+data Model {
+  setup: Setup,
+  openers: [Side; 2],
+  legs: List<List<Step>> = [[]],
+  was_helped: Bool = false,
+}
 
 fn Model.game(self, leg: Int) -> Game {
-  var game = Game(build(@setup.span, @setup.number), opener: Side.all[leg])
+  var game = Game(build(@setup.span, @setup.number), opener: @openers[leg])
   for step in @legs[leg] { expect game.play(step) }
   game
 }
@@ -49,7 +54,13 @@ fn act_out(act: Act, edit contest: Contest, edit model: Model, edit rng: Rng) {
     }
     :reload => {
       later = contest.return_leg.map(story => story.steps())
-      contest = replay_match(model.setup, contest.first_leg.steps(), later, contest.is_practice)
+      contest = replay_match(
+        model.setup,
+        contest.first_leg.steps(),
+        later,
+        contest.is_practice,
+        opener: contest.first_leg.opener,
+      )
     }
   }
 }
@@ -68,11 +79,13 @@ fn expect_same(contest: Contest, model: Model) {
 test "a random match follows the model to its end, and then stays as it is" (
   span: Span,
   number: BridgeNumber,
+  page_goes_first: Bool,
   seed: u16,
 ) {
   set_time_limit(120s)
-  var rng = random.new(seed), model = Model { setup: Setup { span, number } }
-  var contest = Contest(model.setup, :two_legs)
+  openers: [Side; 2] = if page_goes_first { [:east, :west] } else { [:west, :east] }
+  var rng = random.new(seed), model = Model { setup: Setup { span, number }, openers }
+  var contest = Contest(model.setup, :two_legs, opener: openers[0])
   while not contest.is_decided() {
     rare: Act = if rng.chance(0.2) { :hint } else { :undo }
     usual: List<Act> = [:step, :step, :step, :begin_return_leg, :reload]
@@ -85,7 +98,7 @@ test "a random match follows the model to its end, and then stays as it is" (
     expect_same(contest, model)
   }
 
-  expect model.legs.map(steps => steps[0].walker.side) == [Side.west, Side.east]
+  expect model.legs.map(steps => steps[0].walker.side) == openers[..]
   decided = contest
   for act in Act.all { act_out(act, edit contest, edit model, edit rng) }
   expect contest == decided
@@ -98,6 +111,25 @@ test "a single crossing has no return leg, can be undone at its end, and is neve
   contest.begin_return_leg()
   expect contest.return_leg is none and not contest.is_decided()
   expect contest.undo() is not none and not contest.is_practice
+}
+
+test "a crossing that the page opens has the same ice, and is undone as far as that step" (
+  span: Span,
+  number: BridgeNumber,
+  seed: u16,
+) {
+  set_time_limit(120s)
+  setup = Setup { span, number }
+  var contest = Contest(setup, :one_crossing, opener: :east), rng = random.new(seed)
+  expect contest.story().start.ice == Contest(setup, :one_crossing).story().start.ice
+  while rng.choice(contest.story().game().steps()) is some(step) { expect contest.play(step) }
+  steps = contest.story().steps()
+  expect steps[0].walker.side == :east
+  expect replay_crossing(setup, steps, opener: :east) == contest
+
+  while contest.can_undo() { expect contest.undo() is not none }
+  own = steps.find_where(step => step.walker.side == :west) else steps.size
+  expect contest.undo() is none and contest.story().steps() == steps[..own]
 }
 
 test "a save can't skip to the return leg" {
