@@ -17,10 +17,12 @@ pub view Chooser(on.close) {
   var span = session.setup.span
   var skill = session.setup.skill
   var kind = session.contest.kind
+  var page_goes_first = session.opener == :east
   var number: BridgeNumber? = session.random_number()
 
   fn set_out() {
-    session.begin(Setup { span: @span, skill: @skill, number: @number else return }, @kind)
+    setup = Setup { span: @span, skill: @skill, number: @number else return }
+    session.begin(setup, @kind, if @page_goes_first { :east } else { :west })
     on.close()
   }
 
@@ -49,6 +51,7 @@ pub view Chooser(on.close) {
           for choice in Kind.all { <option value={choice.name}>{choice.title}</option> }
         </select>
       </label>
+      <label><input type="checkbox" checked={edit @page_goes_first}/>"The page goes first"</label>
       <label>
         "Bridge number"
         <input inputmode="numeric" aria-invalid={@number is none} value={edit @number}/>

@@ -29,7 +29,7 @@ pub view Ending() {
 }
 
 view PlayAgain() {
-  fn begin(setup: Setup) { session.begin(setup, session.contest.kind) }
+  fn begin(setup: Setup) { session.begin(setup, session.contest.kind, session.opener) }
 
   <div class="choices">
     <button class="small" on.click={begin(session.setup)}>"Try this bridge again"</button>

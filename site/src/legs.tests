@@ -1,13 +1,13 @@
 // Helpers for the page tests of matches.
 import test_tabs { BrowserTab, becomes_true, css }
-import ./tabs { heading, open_page, pick }
+import ./tabs { heading, number_field, open_page, pick }
 
 pub fn set_out_for(tab: BrowserTab, kind: Str, span: Str, number: Int, skill: Str) {
   tab.click("New crossing")
   tab.type("Water", span)
   tab.type("Rival", skill)
   tab.type("Play", kind)
-  tab.type(css("dialog input"), "{number}")
+  tab.type(number_field, "{number}")
   tab.click("Set out")
 }
 

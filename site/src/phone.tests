@@ -8,7 +8,9 @@ import ./legs {
 import ./rival
 import ./stage { Stage, slant }
 import ./story { Setup, Story }
-import ./tabs { logbook, open_page, open_phone, open_touch_screen, prompt, save_of, tap_at, wander }
+import ./tabs {
+  logbook, number_field, open_page, open_phone, open_touch_screen, prompt, save_of, tap_at, wander,
+}
 
 with test_tabs
 
@@ -151,7 +153,7 @@ test "New crossing is in view, with room for each of its choices" {
   (width, height) = each((375, 667), (390, 800))
   tab = open_phone(Story(Setup {}), width: width, height: height)
   tab.tap("New crossing")
-  tab.type(css("dialog input"), "0")
+  tab.type(number_field, "0")
   for box in tab.bounding_boxes(css("dialog, dialog :is(select, input, button)")) {
     expect is_inside(box, width, height)
   }

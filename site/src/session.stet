@@ -15,7 +15,12 @@ import ./web { Place, east_bank }
 import ./words
 
 // Only the steps are saved, and they're played again by the rules when the page opens.
-data Saved is Json { setup: Setup = Setup {}, steps: List<Step> = [], two_legs: SavedMatch? = none }
+data Saved is Json {
+  setup: Setup = Setup {},
+  opener: Side = :west,
+  steps: List<Step> = [],
+  two_legs: SavedMatch? = none,
+}
 
 // What a match saves besides its first leg.
 data SavedMatch is Json { return_steps: List<Step>?, is_practice: Bool, receipt: Receipt? = none }
@@ -33,6 +38,9 @@ live saved = @own_save.found else @latest_save.value
 pub var contest = reopen(@saved)
 pub live story = @contest.story()
 pub live setup = @story.setup
+
+// Who went first when the game was set out, which isn't who opens a return leg.
+pub live opener = @contest.first_leg.opener
 
 // It's settled by a match's last step, and saved, since the record may change afterward.
 pub var receipt: Receipt? = @saved.two_legs?.receipt
@@ -92,8 +100,8 @@ pub live can_finish = @is_your_move and not @game.can_move(:east)
 
 pub fn random_number() -> BridgeNumber { 1 + Random.below(9999) }
 
-pub fn begin(next: Setup, kind: Kind) {
-  @contest = Contest(next, kind)
+pub fn begin(next: Setup, kind: Kind, first: Side) {
+  @contest = Contest(next, kind, opener: first)
   @receipt = none
   note_fresh_ice()
 }
@@ -134,7 +142,7 @@ fn save() {
 }
 
 fn to_save() -> Saved {
-  first = Saved { setup: @setup, steps: @contest.first_leg.steps() }
+  first = Saved { setup: @setup, opener: @opener, steps: @contest.first_leg.steps() }
   if @contest.kind == :one_crossing { return first }
   return_steps = @contest.return_leg.map(leg => leg.steps())
   Saved {
@@ -144,8 +152,8 @@ fn to_save() -> Saved {
 }
 
 fn reopen(found: Saved) -> Contest {
-  rest = found.two_legs else return replay_crossing(found.setup, found.steps)
-  replay_match(found.setup, found.steps, rest.return_steps, rest.is_practice)
+  rest = found.two_legs else return replay_crossing(found.setup, found.steps, opener: found.opener)
+  replay_match(found.setup, found.steps, rest.return_steps, rest.is_practice, opener: found.opener)
 }
 
 // Another tab may replace the latest save before anything has changed in this one.

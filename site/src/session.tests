@@ -2,7 +2,7 @@ import random { Rng }
 import test_tabs { BrowserTab, becomes_true, css, wait }
 import ./bridge { Span }
 import ./story { Story }
-import ./tabs { first_save, heading, logbook, open_page, pick, set_out, walk }
+import ./tabs { first_save, heading, logbook, number_field, open_page, pick, set_out, walk }
 
 with test_tabs
 
@@ -36,9 +36,9 @@ test "a bad number is explained and can't be used, and Cancel keeps the game" {
   expect not tab.is_visible(advice)
   for good in ["1", "9999"] {
     for bad in ["0", "10000", "ice", "", "-1", "1.5"] {
-      tab.type(css("dialog input"), good)
+      tab.type(number_field, good)
       expect tab.is_enabled("Set out") and not tab.is_visible(advice)
-      tab.type(css("dialog input"), bad)
+      tab.type(number_field, bad)
       expect tab.is_disabled("Set out") and tab.is_visible(advice)
     }
   }

@@ -17,11 +17,13 @@ pub fn open_page(width: Int = 1280, save: Str? = none) -> BrowserTab {
   tab
 }
 
+pub const number_field = css("dialog input[inputmode]")
+
 pub fn set_out(tab: BrowserTab, span: Str, number: Int, skill: Str = "gentle") {
   tab.click("New crossing")
   tab.type("Water", span)
   tab.type("Rival", skill)
-  tab.type(css("dialog input"), "{number}")
+  tab.type(number_field, "{number}")
   tab.click("Set out")
 }
 

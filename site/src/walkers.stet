@@ -7,6 +7,8 @@ pub table Side | home: Place | goal: Place {
   east         | east_bank   | west_bank
 }
 
+Side is Json
+
 pub fn Side.other(self) -> Side {
   if self == :west { :east } else { :west }
 }

@@ -1,0 +1,179 @@
+// Letting the page go first, as it's done on the page.
+import test_tabs { BrowserTab, css, wait }
+import ./legs { card, expect_record, march, set_out_for, settle, win_the_first_leg }
+import ./tabs { first_save, heading, logbook, number_field, open_page }
+
+with test_tabs
+
+const box = "The page goes first"
+const opening = "The page's Hauler steps to E3."
+
+// This stops short of "Set out".
+fn fill_in(tab: BrowserTab, kind: Str = "one_crossing", number: Int = 45, skill: Str = "wily") {
+  tab.click("New crossing")
+  tab.type("Water", "narrows")
+  tab.type("Rival", skill)
+  tab.type("Play", kind)
+  tab.type(number_field, "{number}")
+}
+
+// "The drill" is one crossing of The Narrows, No. 45, against Wily, with the box ticked.
+fn open_the_drill(kind: Str = "one_crossing") -> BrowserTab {
+  tab = open_page()
+  fill_in(tab, kind: kind)
+  tab.click(box)
+  tab.click("Set out")
+  tab
+}
+
+fn lose_the_drill(tab: BrowserTab) {
+  settle(tab)
+  march(tab, "Hauler", ["A1"])
+  march(tab, "Porter", ["A2", "B2"])
+}
+
+fn opens_ticked(tab: BrowserTab) -> Bool {
+  tab.click("New crossing")
+  is_ticked = tab.is_checked(box)
+  tab.click("Cancel")
+  is_ticked
+}
+
+fn expect_just_the_opening(tab: BrowserTab) {
+  settle(tab)
+  wait(3s)
+  expect logbook(tab) == [opening] and heading(tab) == "Your move" and tab.is_disabled("Undo")
+  expect tab.texts(css(".walker small"))
+    == ["at home", "at home", "at home", "at home", "at home", "on E3"]
+}
+
+fn expect_to_go_first(tab: BrowserTab) {
+  wait(3s)
+  expect logbook(tab).is_empty() and heading(tab) == "Your move"
+}
+
+test "the page opens the drill and wins it, and Undo goes back as far as its opening step" {
+  set_time_limit(120s)
+  tab = open_the_drill()
+  expect heading(tab) == "The page's move" and tab.is_disabled("Undo")
+  expect_just_the_opening(tab)
+  lose_the_drill(tab)
+  expect logbook(tab).size == 10 and card(tab) == ["The page wins, 2 to 0"]
+  expect_record(tab)
+
+  tab.click("Undo")
+  expect tab.texts(css(".west .walker small"))[1] == "on A2" and logbook(tab).size == 5
+  tab.click("Undo")
+  expect logbook(tab).size == 3
+  tab.click("Undo")
+  expect_just_the_opening(tab)
+  tab.press("u")
+  expect_just_the_opening(tab)
+}
+
+// The three rivals each begin this bridge in their own way.
+test "the page opens at its rival's skill" {
+  set_time_limit(120s)
+  (skill, slab) = each(("gentle", "E3"), ("wily", "E2"), ("ruthless", "E1"))
+  tab = open_page()
+  fill_in(tab, number: 2, skill: skill)
+  tab.click(box)
+  tab.click("Set out")
+  settle(tab)
+  expect logbook(tab).size == 1
+    and logbook(tab)[0].starts_with("The page's Hauler steps to {slab}.")
+}
+
+test "the page opens just once, whenever a reload or the U key comes" {
+  set_time_limit(120s)
+  tab = open_the_drill()
+  (delay, entries, turn) =
+    each((0s, 0, "The page's move"), (300ms, 1, "The page's move"), (3s, 1, "Your move"))
+  wait(delay)
+  expect logbook(tab).size == entries and heading(tab) == turn
+  if each(true, false) { tab.reload() } else { tab.press("u") }
+  expect_just_the_opening(tab)
+}
+
+test "a reload and a new tab keep the steps and the choice" {
+  set_time_limit(120s)
+  tab = open_the_drill()
+  settle(tab)
+  march(tab, "Hauler", ["A1"])
+  entries = logbook(tab)
+  expect entries.size == 3 and entries[0].starts_with("The page's Porter steps to E2.")
+  tab.reload()
+  for shown in [tab, open_page()] { expect logbook(shown) == entries and opens_ticked(shown) }
+}
+
+test "two tabs that are both owed the opening step each take it once, and keep their own choice" {
+  set_time_limit(120s)
+  (first, second) = (open_the_drill(), open_page())
+  for tab in [first, second] { expect_just_the_opening(tab) }
+  fill_in(second)
+  second.click(box)
+  second.click("Set out")
+  for tab in [first, second] { tab.reload() }
+  expect_just_the_opening(first)
+  expect_to_go_first(second)
+  expect opens_ticked(first) and not opens_ticked(second) and not opens_ticked(open_page())
+}
+
+test "both of the card's buttons keep the choice" {
+  set_time_limit(120s)
+  tab = open_the_drill()
+  lose_the_drill(tab)
+  tab.click("Try this bridge again")
+  expect_just_the_opening(tab)
+  lose_the_drill(tab)
+  tab.click("Another bridge")
+  settle(tab)
+  expect not tab.has_text(css(".setup"), "No. 45 ") and opens_ticked(tab)
+  expect logbook(tab).size == 1 and logbook(tab)[0].starts_with("The page's ")
+}
+
+test "Cancel keeps the choice, and setting out unticked gives the first step back" {
+  set_time_limit(120s)
+  tab = open_the_drill()
+  lose_the_drill(tab)
+  tab.click("New crossing")
+  tab.click(box)
+  expect not tab.is_checked(box)
+  tab.click("Cancel")
+  expect opens_ticked(tab) and card(tab) == ["The page wins, 2 to 0"]
+
+  fill_in(tab)
+  tab.click(box)
+  tab.click("Set out")
+  expect_to_go_first(tab)
+  win_the_first_leg(tab)
+  expect card(tab) == ["You win, 2 to 0"]
+  tab.click("Try this bridge again")
+  expect_to_go_first(tab)
+}
+
+test "setting out again while the page is opening starts over, with one opening step" {
+  set_time_limit(120s)
+  tab = open_the_drill()
+  wait(each(0s, 300ms))
+  set_out_for(tab, "one_crossing", "narrows", 45, "wily")
+  expect_just_the_opening(tab)
+}
+
+test "the box is ticked by the keys" {
+  tab = open_page()
+  fill_in(tab)
+  tab.press_in("Play", "tab")
+  expect tab.is_focused(box)
+  tab.press("space")
+  tab.press_in("Set out", "enter")
+  expect_just_the_opening(tab)
+}
+
+test "the box is unticked on a fresh page, and for an old save" {
+  fresh = open_page()
+  expect_to_go_first(fresh)
+  expect not opens_ticked(fresh)
+  resumed = open_page(save: first_save.utf8())
+  expect logbook(resumed).size == 32 and not opens_ticked(resumed)
+}
