@@ -168,5 +168,9 @@ p { margin: 0 }
   .choice { padding-inline: 6px }
   .finish { position: absolute; top: 2px; right: 6px; height: 30px; min-height: 0 }
   .prompt { font-size: 0.875rem; line-height: 1.25rem }
+
+  /* The whole dialog fits a short phone, and the tick box's row is tall enough for a finger. */
   dialog { padding-inline: 16px }
+  dialog form { gap: 10px }
+  label:has([type="checkbox"]) { padding-block: 11px }
 }

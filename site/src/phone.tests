@@ -147,6 +147,22 @@ test "a match is played by finger, with its line and both cards in view" {
   expect_record(tab, gentle: "1 won, 0 tied, 0 lost")
 }
 
+test "the box is ticked by finger, and the crossing that the page opens is played by finger" {
+  set_time_limit(180s)
+  tab = open_phone(Story(Setup {}))
+  tab.tap("New crossing")
+  tab.type(number_field, "0")
+  tab.tap("The page goes first")
+  tab.type("Water", "sound")
+  tab.type(number_field, "155")
+  tab.tap("Set out")
+  settle(tab)
+  expect logbook(tab).size == 1 and logbook(tab)[0].starts_with("The page's Porter steps to E3.")
+  tap_along(tab, "Hauler", ["A2"])
+  tap_along(tab, "Porter", ["A3", "B3", "C2", "D3", "E2", "the east bank"])
+  expect logbook(tab).size == 12 and card(tab) == ["You win, 2 to 0"]
+}
+
 // A test can't see that a choice is cut off, so this allows 7.5 pixels for each character. The
 // longest was measured at 7.2, and the field's padding and arrow take 48.
 test "New crossing is in view, with room for each of its choices" {
@@ -154,9 +170,15 @@ test "New crossing is in view, with room for each of its choices" {
   tab = open_phone(Story(Setup {}), width: width, height: height)
   tab.tap("New crossing")
   tab.type(number_field, "0")
-  for box in tab.bounding_boxes(css("dialog, dialog :is(select, input, button)")) {
+  for box in tab.bounding_boxes(css("dialog, dialog :is(label, select, input, small, button)")) {
     expect is_inside(box, width, height)
   }
+
+  // If the dialog had to scroll, its form would be nearer to its bottom than to its top.
+  (frame, form) = (tab.bounding_box(css("dialog")), tab.bounding_box(css("dialog form")))
+  expect frame.height - form.height >= 2.0 * (form.y - frame.y) - 1.0
+  expect tab.is_visible("Enter a whole number from 1 to 9999.")
+  expect tab.bounding_box(css("dialog label", text: "The page goes first")).height >= 44.0
 
   choices = tab.texts(css("option"))
   expect choices.size == 8
