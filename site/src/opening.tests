@@ -1,6 +1,9 @@
 // Letting the page go first, as it's done on the page.
 import test_tabs { BrowserTab, css, wait }
-import ./legs { card, expect_record, march, set_out_for, settle, win_the_first_leg }
+import ./legs {
+  card, expect_record, march, open_the_opener, play_the_tie, set_out_for, settle, standing,
+  tie_the_match, turn_round, win_the_first_leg,
+}
 import ./tabs { first_save, heading, logbook, number_field, open_page }
 
 with test_tabs
@@ -176,4 +179,50 @@ test "the box is unticked on a fresh page, and for an old save" {
   expect not opens_ticked(fresh)
   resumed = open_page(save: first_save.utf8())
   expect logbook(resumed).size == 32 and not opens_ticked(resumed)
+}
+
+test "the page opens just the first leg of a match, which counts like any other" {
+  set_time_limit(180s)
+  tab = open_the_drill(kind: "two_legs")
+  expect_just_the_opening(tab)
+  tab.press("u")
+  tab.reload()
+  lose_the_drill(tab)
+  expect card(tab) == ["First leg: you 0, the page 2"]
+  tab.click("Play the return leg")
+  for _ in 0..2 {
+    expect_to_go_first(tab)
+    expect standing(tab) == "Leg 2 of 2 · You 0, the page 2"
+    expect tab.is_disabled("Undo") and opens_ticked(tab)
+    tab.reload()
+  }
+
+  win_the_first_leg(tab)
+  tab.reload()
+  expect card(tab) == [
+    "The match is a tie, 2 all",
+    "For you, the legs went 0 to 2 and 2 to 0.",
+    "Added to your record.",
+  ]
+  tab.click("Try this bridge again")
+  expect_just_the_opening(tab)
+
+  // The same bridge and rival don't count again the other way round.
+  fill_in(tab, kind: "two_legs")
+  tab.click(box)
+  tab.click("Set out")
+  play_the_tie(tab)
+  expect card(tab)[2] == "Your record already has this bridge and rival."
+  expect_record(tab, wily: "0 won, 1 tied, 0 lost")
+}
+
+test "the page's opening of a return leg doesn't tick the box" {
+  set_time_limit(120s)
+  tab = open_the_opener()
+  win_the_first_leg(tab)
+  turn_round(tab)
+  expect logbook(tab) == [opening] and not opens_ticked(tab)
+  tie_the_match(tab)
+  tab.click("Try this bridge again")
+  expect_to_go_first(tab)
 }
