@@ -25,8 +25,12 @@ pub view Guide(children: view()) {
         "The dots are your walker's safest route. A broken red ring is a step that strands one of your own, or sets the walker adrift. On a shared slab, × is a walker who's stranded, and ! one who will be."
       </li>
       <li>
+        <b>"You go first, "</b>
+        "unless you tick “The page goes first” in New crossing."
+      </li>
+      <li>
         <b>"A match has two legs "</b>
-        "on the same bridge. You open the first, and the page opens the return leg with all the ice back. The most weight over both wins. Your record keeps your first result for each water, number and rival."
+        "on the same bridge. Whoever goes second in the first leg opens the return leg, with all the ice back. The most weight over both wins. Your record keeps your first result for each water, number and rival."
       </li>
       <li>
         <b>"A hint or an Undo makes a match practice, "</b>

@@ -226,3 +226,7 @@ test "the page's opening of a return leg doesn't tick the box" {
   tab.click("Try this bridge again")
   expect_to_go_first(tab)
 }
+
+test "How to cross mentions the box" {
+  expect open_page().has_text(css(".guide"), "unless you tick “{box}”")
+}
