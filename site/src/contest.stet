@@ -194,6 +194,29 @@ pub proof fn the_legs_start_alike(contest: Contest, leg: Story, side: Side) {
   }
 }
 
+// A water and a number give the same ice whoever goes first, and the side that's asked to does.
+pub proof fn either_side_gets_the_same_start(setup: Setup, kind: Kind, opener: Side) {
+  claim if Contest(setup, kind, opener: opener) returns contest
+      and build(setup.span, setup.number) returns ice {
+    start = contest.story().game()
+    identical(start.ice, ice)
+      and (start.turn() == opener) == start.can_move(opener)
+      and every walker: Walker { start.place(walker) == walker.side.home }
+  }
+}
+
+// What a save holds of a single crossing gives it back, with the same opener and the same steps.
+pub proof fn a_replay_loses_no_crossing(contest: Contest) {
+  require contest.kind == :one_crossing
+
+  spec only = contest.first_leg
+  claim if replay_crossing(only.setup, only.steps(), opener: only.opener) returns again {
+    identical(again, contest)
+  }
+
+  a_replay_loses_nothing(only)
+}
+
 // What a save holds of a match gives the whole match back.
 pub proof fn a_replay_loses_no_match(contest: Contest) {
   require contest.kind == :two_legs
