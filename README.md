@@ -103,16 +103,24 @@ These proofs stop at the lists and the numerals' text. Wording the lists, choosi
 - Undo removes your last step and all that followed, and nothing else. A new story has no steps.
 - A replay keeps the steps as far as the first that isn't allowed. Replaying a story's own setup, opener and steps gives that story back.
 
-These are about calls that return, and take the bridge builder as given. That each button makes the right call, and that the setup and steps get to storage and back, is only tested.
+These are about calls that return, and take the bridge builder as given. That each button makes the right call, and that the setup, the opener and the steps get to storage and back, is only tested.
+
+**Who goes first** (contest), in a single crossing or a match:
+
+- A new game starts on the whole bridge of its water and number, with everyone at home, whichever side is asked to open it. That side has the first turn if it can move.
+- No step, hint or Undo changes who went first, and nor does starting a return leg.
+- Undo works just when you've stepped in this crossing or leg and no match has been decided. It never takes back the page's opening step.
+- Replaying a game's own setup, opener and steps gives that game back.
+
+That the box and the cards' buttons ask for the right side, that the page then steps by itself, and that a reload saves and replays those things are only tested.
 
 **A match** (contest), whose legs are stories, so that all of the above holds in both:
 
-- Both legs start on the whole of the same bridge, with everyone at home and the same rival. You open the first and the page the return leg, provided that the opener can move. That it always can is only tested, on every bridge.
+- Both legs start on the whole of the same bridge, with everyone at home and the same rival. Each side opens one of them, provided that it can move. That it always can is only tested, on every bridge.
 - The return leg begins only once the first is over, and the first never changes after that. Nothing changes a match once its last step is taken.
 - A side's total is exactly the weight that it has delivered in the two legs, and the larger total wins.
-- Undo works just when you've stepped in this leg and the match isn't over, and it leaves the page's opening step.
 - A hint that's given or a step that's undone makes a match practice for good. A step, the start of the return leg, and a hint or an Undo that does nothing never do.
-- Replaying a match's own steps, with whether it's practice, gives that match back.
+- Replaying a match's own steps, with who went first and whether it's practice, gives that match back.
 
 **The record** (record):
 
@@ -138,8 +146,9 @@ These too are about calls that return. That the buttons make these calls, that a
 ## What's only tested
 
 - Random games agree with a separate model, which has its own rules for melting, drifting, stranding, turns, allowed steps and the score. Either side opens them, and they're played on numbered bridges, and on small, odd ones where rescues are common.
-- Random matches, with hints, Undo and reloads, agree with a model that adds up each leg's deliveries.
+- Random matches, with either side first and with hints, Undo and reloads, agree with a model that adds up each leg's deliveries.
 - Whole matches on the page, by mouse and by finger, and a return leg's first steps by the keys: the line, the cards, practice, reloads and the record. That includes two tabs that end together, a tab that missed another's result, full storage, a damaged game and a damaged record.
+- The box, by mouse, keys and finger: the page's opening step at each skill, Undo, Cancel, the cards' buttons, a reload before, during and after that step, two tabs, an old save, and a whole match that the page goes first in.
 - On all 29,997 bridges, the builder ends, both sides face the same ice, and no slab starts loose. Any one walker can cross, but not all six.
 - Checksums pin all of those bridges as they were first published, and a save from the first version still opens as the same game. The checksums run as native code, and with `stet test --scripts` as JavaScript too.
 - The page's player spoils a route when that pays, and wins more at a higher skill. Its search agrees with one that skips nothing, but is only a few steps deep, so neither it nor a hint is sure to be best.
@@ -150,7 +159,7 @@ These too are about calls that return. That the buttons make these calls, that a
 - The page follows its story through any two of a step, Undo, a reload and a new crossing. Two tabs each follow their own.
 - After any two of a key, a move of the pointer and a hint, Enter takes no step but the one that's previewed.
 - After any two of a tap, a hint, the S key and a move of the mouse, a tap takes the step that's in the status line, and only previews any other.
-- What's in view on both sizes of phone, at the start on each water, at an end, and with the longest rows of buttons, in a crossing and in a match. No card covers ice at eight sizes from 320 to 1920 wide.
+- What's in view on both sizes of phone, at the start on each water, at an end, and with the longest rows of buttons, in a crossing and in a match, and that "New crossing" fits both without scrolling. No card covers ice at eight sizes from 320 to 1920 wide.
 - The previews, the logbook's words, the score, the keys, the buttons' order, bad bridge numbers and saving.
 
 The scenery and the ring along a bank were checked only by eye, and nobody has listened to the sound. That the choices in "New crossing" fit was checked by eye too, and a test only counts their characters. The fullest record, of 89,991 results, was tried once by hand, and opened in 0.7 seconds. Touch has been tried only with Chromium's simulated fingers.
