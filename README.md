@@ -77,64 +77,62 @@ The ticket left these open, and this is what was decided:
 
 ## What's proved
 
-**The rules,** for any ice and every step, whichever side takes it (walkers, web, ice and game):
+The proofs are about the code that works out the game. Three gaps apply to all of them:
 
-- The four rules above. A step changes no other ice and moves nobody else, and one that's refused changes nothing.
-- Each side has one walker of each weight. A game starts on the ice that it's given, with everyone at home, and the side that opens it goes first if it can move.
-- A slab's load is the total weight of those on it. Nobody stands on open water, or on a slab that's thinner than its load.
-- A step is allowed just when it's that side's turn, the walker has a route and hasn't crossed, and one link leads to a place that bears it as well as those who are there. The steps that are listed are just the allowed ones.
-- The search behind drifting and stranding finds a place if, and only if, some chain leads to it.
-- A slab never has more to spare than it had, and a stranded walker stays stranded unless a boat moves it. A walker who has crossed is never taken back.
-- A side moves twice running only if the other can't move. The game is over just when nobody is walking, and until then there's always a step to take.
-- Every game ends, however it's played. Listing the steps or taking one never hangs or panics.
+- **The controls and the screen are only tested.** That includes that each button, key and tick box asks for the right thing, that the page steps when it should, and what's written and drawn.
+- **Saving and loading are only tested.** If the browser won't store a game, the page says so, and a reload may then lose steps.
+- **Not every hang or panic is ruled out.** Unless a line says otherwise, it's about the answer, provided that there is one. Building a bridge from its number is only tested, on every bridge.
 
-**What the page declares** (outcome, captions, scene and pills):
+**The rules,** for any ice and either side (walkers, web, ice and game):
 
-- A step's outcome lists just the slabs that it cuts off, the riders on those, and the walkers that it newly strands. Previews, animation and the logbook all work from outcomes, which no other file can make or alter.
-- A step counts as costly just when it strands one of the mover's party, or sets the mover adrift.
+- The four rules under "The rules". A step changes no other ice and moves nobody else, and one that's refused changes nothing.
+- Each side has one walker of each weight, and everyone starts at home.
+- Nobody stands on open water, or on a slab that's thinner than the total weight on it.
+- A step is allowed just when it's that side's turn, the walker has a route and hasn't crossed, and one link leads to a place that can bear the walker along with those already there. The list of possible steps holds just those.
+- No step leaves a slab with more to spare than it had, or takes back a walker who has crossed. A stranded walker stays stranded unless a boat moves it.
+- A side moves twice running only if the other can't move. The game is over just when every walker has crossed or is stranded, and until then there's always a step to take.
+- Every game ends within 546 steps, however it's played. Listing the steps or taking one never hangs or panics.
+
+**What previews, the logbook and the picture are told** (outcome, captions, scene and pills):
+
+- They're told just which slabs a step sets adrift, who's riding those, and who's newly stranded.
+- A step counts as costly, which is what the red ring shows, just when it strands one of the mover's party or sets the mover adrift.
 - A slab's numerals are its thickness and, if it has riders, that less their weight.
-- The "stranded" tags are for just the stranded walkers, leaving out any in a boat. The "will drift" and "will strand" tags are for just what the step would do.
+- The "stranded" tags are for just the stranded walkers, leaving out any in a boat. The "will drift" and "will strand" tags are for just what the previewed step would do.
 
-These proofs stop at the lists and the numerals' text. Wording the lists, choosing the step to preview or play out, and placing and drawing the tags are only tested.
+**A crossing, or either leg of a match** (story and contest):
 
-**The story of a crossing or a leg** (story):
+- It starts on the whole bridge of its water and number, whoever goes first. The side that's asked to open has the first turn if it can move. That it always can is only tested, on every bridge.
+- It holds only allowed steps, whatever a save says. A save's steps are replayed as far as the first that isn't allowed.
+- Who went first never changes during a game.
+- Replaying what a game saves gives the same game back, with the same steps and the same side first. For a match, that includes both legs and whether it's practice.
 
-- It's always a chain of allowed steps from the bridge of its own water and number, whatever a handler does and whatever a save holds. It never has more than 546 steps, which is far more than a real game takes.
-- Undo removes your last step and all that followed, and nothing else. A new story has no steps.
-- A replay keeps the steps as far as the first that isn't allowed. Replaying a story's own setup, opener and steps gives that story back.
+**Undo** (story and contest):
 
-These are about calls that return, and take the bridge builder as given. That each button makes the right call, and that the setup, the opener and the steps get to storage and back, is only tested.
+- It's allowed just when you've stepped in this crossing or leg, unless the match is over.
+- It never takes back the page's opening step.
+- It removes your last step and all that followed, and nothing else. That's proved of the code that shortens the list of steps. That an allowed Undo runs this code, exactly once, is only tested.
 
-**Who goes first** (contest), in a single crossing or a match:
+**A match** (contest):
 
-- A new game starts on the whole bridge of its water and number, with everyone at home, whichever side is asked to open it. That side has the first turn if it can move.
-- No step, hint or Undo changes who went first, and nor does starting a return leg.
-- Undo works just when you've stepped in this crossing or leg and no match has been decided. It never takes back the page's opening step.
-- Replaying a game's own setup, opener and steps gives that game back.
-
-That the box and the cards' buttons ask for the right side, that the page then steps by itself, and that a reload saves and replays those things are only tested.
-
-**A match** (contest), whose legs are stories, so that all of the above holds in both:
-
-- Both legs start on the whole of the same bridge, with everyone at home and the same rival. Each side opens one of them, provided that it can move. That it always can is only tested, on every bridge.
+- Both legs have the same bridge and rival, and each side opens one.
 - The return leg begins only once the first is over, and the first never changes after that. Nothing changes a match once its last step is taken.
 - A side's total is exactly the weight that it has delivered in the two legs, and the larger total wins.
-- A hint that's given or a step that's undone makes a match practice for good. A step, the start of the return leg, and a hint or an Undo that does nothing never do.
-- Replaying a match's own steps, with who went first and whether it's practice, gives that match back.
+- A hint that's given or a step that's undone makes a match practice for good, but only in that tab. Taking a step, starting the return leg, and a hint or an Undo that does nothing never make it practice.
 
-**The record** (record):
+**The record** (record). These are proved of `store`, the function that saves a result:
 
-- A result is stored only for a match that's over and isn't practice. It's stored under the key for that match's water, number and rival, as won, tied or lost according to the totals.
-- It's stored only if no result could be read under that key just before, and nothing else in the page writes to storage but the saving of games.
-- The answer for the last card is "practice" just for a practice match, "already has" just when a result was found, and otherwise "added" or "couldn't be saved" according to what the browser said.
+- It saves only a match that's over and isn't practice, as won, tied or lost according to the totals.
+- It looks for an earlier result first, and never replaces one that it can read. But if two tabs end a match on the same bridge and rival at almost the same moment, both may say "Added", and the later result may stand.
+- It answers "practice" just for a practice match, and "already has" just when it found a result. Otherwise it answers "added" or "couldn't be saved", according to what the browser said.
 
-These too are about calls that return. That the buttons make these calls, that a match is entered at its last step, that the keys differ, reading the results back and counting them, and the words on the line and the cards are only tested. A browser has no lock on its storage, so if two tabs ended a match on the same bridge and rival within a few milliseconds, the later result could be the one that stands.
+The rest is only tested: that a match is handed to `store` at its last step, that no other code changes a result, that each water, number and rival has its own place in storage, and that results are read back and counted correctly.
 
-**The page's player** (rival and outlook): its search ends, and gives an allowed step unless the game is over. That goes for hints too. That it never panics is only tested.
+**The page's player, and hints** (rival and outlook): the search always ends, and gives an allowed step unless the game is over.
 
-**"Finish for me"** (rival): when the page picks a step to take by itself, it's never one of yours while a walker of its own can move. It does pick yours when only you can move. Handing the game back, and saying so, is only tested.
+**"Finish for me"** (rival): the page never picks a step of yours while one of its own walkers can move, and it always finds one when only you can move. That it waits for you to press the button, and hands the game back afterward, is only tested.
 
-**A tap** (session) takes no step but the one that's previewed as it arrives. Telling a finger from a mouse, showing that preview, and that a second tap does take its step are only tested.
+**A tap** (session) never takes a step other than the one that's already previewed. Telling a finger from a mouse, and that a second tap does take its step, are only tested.
 
 ## What's checked as it runs
 
