@@ -1,0 +1,116 @@
+// Coming back to the game in a tab. test/back-and-forward.mjs does so from another site too.
+import test_tabs { BrowserTab, css, wait }
+import ./legs {
+  card, expect_record, march, open_the_opener, set_out_for, settle, standing, tie_the_match,
+  turn_round,
+}
+import ./tabs { logbook, number_field, open_page, pick }
+
+with test_tabs
+
+fn leave(tab: BrowserTab) { tab.visit("/licenses.txt") }
+
+fn go_round(tab: BrowserTab) {
+  leave(tab)
+  tab.visit("/")
+}
+
+fn back_twice(tab: BrowserTab) {
+  for _ in 0..2 { tab.back() }
+}
+
+// The match has 2 entries when the tab goes round, and 6 when this ends.
+fn play_either_side_of_going_round() -> BrowserTab {
+  tab = open_the_opener()
+  march(tab, "Hauler", ["A1"])
+  go_round(tab)
+  march(tab, "Porter", ["A2", "B2"])
+  tab
+}
+
+fn play_on_to_the_tie(tab: BrowserTab) {
+  march(tab, "Porter", ["C2", "D1", "E2", "the east bank"])
+  turn_round(tab)
+  tie_the_match(tab)
+}
+
+test "Back keeps the later steps, and a match that had a hint stays practice" {
+  set_time_limit(120s)
+  tab = play_either_side_of_going_round()
+  tab.click("Hint")
+  back_twice(tab)
+  expect logbook(tab).size == 6 and standing(tab) == "Leg 1 of 2 · You 0, the page 0 · Practice"
+  play_on_to_the_tie(tab)
+  expect card(tab)[0] == "The match is a tie, 2 all"
+  expect card(tab)[2] == "Practice, so it isn't in your record."
+  expect_record(tab)
+}
+
+test "Back and Forward keep a game that was set out later, and who went first" {
+  set_time_limit(120s)
+  tab = open_page()
+  tab.resize(375, 667)
+  go_round(tab)
+  tab.click("New crossing")
+  tab.type("Water", "narrows")
+  tab.type("Rival", "wily")
+  tab.type("Play", "two_legs")
+  tab.type(number_field, "45")
+  tab.click("The page goes first")
+  tab.click("Set out")
+  settle(tab)
+  march(tab, "Hauler", ["A1"])
+  back_twice(tab)
+  expect tab.texts(css(".setup")) == ["The Narrows · No. 45 · Wily rival"]
+  expect logbook(tab).size == 3 and logbook(tab).last() == "The page's Hauler steps to E3."
+
+  march(tab, "Porter", ["A2"])
+  entries = logbook(tab)
+  for _ in 0..2 { tab.forward() }
+  expect entries.size == 5 and logbook(tab) == entries
+  tab.reload()
+  expect logbook(tab) == entries and logbook(open_page()) == entries
+}
+
+test "Back keeps a match's last card, and doesn't count it again" {
+  set_time_limit(120s)
+  tab = play_either_side_of_going_round()
+  play_on_to_the_tie(tab)
+  back_twice(tab)
+  expect card(tab).first() == "The match is a tie, 2 all"
+  expect card(tab).last() == "Added to your record."
+  expect_record(tab, wily: "0 won, 1 tied, 0 lost")
+}
+
+test "Back doesn't bring in another tab's game, or change what a new tab opens" {
+  set_time_limit(120s)
+  first = open_the_opener()
+  march(first, "Hauler", ["A1"])
+  leave(first)
+  second = open_page()
+  set_out_for(second, "one_crossing", "sound", 155, "gentle")
+  first.back()
+  expect first.texts(css(".setup")) == ["The Narrows · No. 45 · Wily rival"]
+  expect logbook(first).size == 2 and standing(first) == "Leg 1 of 2 · You 0, the page 0"
+  for tab in [second, open_page()] {
+    expect tab.texts(css(".setup")) == ["The Sound · No. 155 · Gentle rival"]
+  }
+}
+
+test "Back keeps the steps that couldn't be stored" {
+  set_time_limit(120s)
+  tab = open_the_opener()
+  march(tab, "Hauler", ["A1"])
+  tab.set_storage_full(true)
+  march(tab, "Porter", ["A2"])
+  if each(true, false) {
+    go_round(tab)
+    expect logbook(tab).size == 2
+    tab.back()
+  } else {
+    leave(tab)
+  }
+
+  tab.back()
+  expect logbook(tab).size == 4
+}
