@@ -4,7 +4,7 @@
 import assert from "node:assert/strict"
 import { test } from "node:test"
 import { withChromium } from "./support/chromium.mjs"
-import { march, setOut, theMatch } from "./support/play.mjs"
+import { march, setOut, settle, theMatch } from "./support/play.mjs"
 
 test("Back keeps the steps and the hint that came after a visit to another site", () =>
   withChromium(async open => {
@@ -24,5 +24,81 @@ test("Back keeps the steps and the hint that came after a visit to another site"
       assert.equal((await tab.texts(".logbook li")).length, 6)
       assert.deepEqual(await tab.texts(".standing"), ["Leg 1 of 2 · You 0, the page 0 · Practice"])
       await tab.reload()
+    }
+  }))
+
+const theSound = { water: "sound", rival: "gentle", kind: "one_crossing", number: 155 }
+
+function game(tab) { return tab.texts(".setup, .standing, .ending, .record li, .logbook li") }
+
+// Gives a function that draws one of a list's items, in an order that the seed repeats.
+function drawing(seed) {
+  return items => items[(seed = seed * 48271 % 2147483647) % items.length]
+}
+
+async function step(tab, draw) {
+  await tab.click(draw(await tab.texts(".choice, .ending button:first-child")))
+  await settle(tab)
+}
+
+const changes = [
+  step,
+  step,
+  tab => tab.click("Hint"),
+  tab => tab.click("Undo"),
+  (tab, draw) => setOut(tab, { ...theMatch, pageGoesFirst: draw([true, false]) }),
+]
+
+async function goRound(tab, draw) {
+  await tab.visit(draw([tab.otherPage, tab.otherSite, tab.otherSite]))
+  await tab.visit(tab.game)
+}
+
+// Goes to one of the tab's other visits, at one jump or an entry at a time.
+async function goThroughHistory(tab, draw) {
+  const { currentIndex, entries } = await tab.send("Page.getNavigationHistory")
+  const distances = entries.flatMap(({ url }, i) => url == tab.game ? [i - currentIndex] : [])
+  const distance = draw(distances.filter(it => it != 0))
+  if (draw([true, false])) return tab.go(distance)
+  for (let i = 0; i < Math.abs(distance); i++) await tab.go(Math.sign(distance))
+}
+
+const returns = [goRound, goThroughHistory, goThroughHistory, goThroughHistory, tab => tab.reload()]
+
+test("however a tab comes back, it shows the game that it last showed", { concurrency: true }, t =>
+  Promise.all([1, 2].map(seed => t.test(`seed ${seed}`, () => withChromium(async open => {
+    const [tab, other, draw] = [await open(), await open(), drawing(seed)]
+    await other.visit(other.game)
+    await tab.visit(tab.game)
+    await goRound(tab, draw)
+    for (let round = 0; round < 16; round++) {
+      await draw(changes)(tab, draw)
+      const shown = await game(tab)
+      if (draw([true, false])) await setOut(other, theSound)
+      await draw(returns)(tab, draw)
+      assert.deepEqual(await game(tab), shown, `round ${round}`)
+    }
+  })))))
+
+// A tab that's opened by a page starts with a copy of its session storage, as a duplicate does.
+test("a tab and its duplicate each come back to their own game", () =>
+  withChromium(async open => {
+    const tab = await open()
+    await tab.visit(tab.game)
+    await setOut(tab, theMatch)
+    await tab.visit(tab.otherSite)
+    await tab.visit(tab.game)
+    await tab.go(-2)
+    const duplicate = await tab.duplicate()
+    assert.deepEqual(await game(duplicate), await game(tab))
+    await march(tab, "Hauler", ["A1"])
+    await setOut(duplicate, theSound)
+    for (const either of [tab, duplicate]) {
+      const shown = await game(either)
+      await either.visit(either.otherSite)
+      await either.go(-1)
+      assert.deepEqual(await game(either), shown)
+      await either.reload()
+      assert.deepEqual(await game(either), shown)
     }
   }))

@@ -32,8 +32,7 @@ export async function withChromium(use) {
     const send = await connect(browser)
     await use(async (width = 1280, height = 900) => {
       const { targetId } = await send("Target.createTarget", { url: "about:blank", newWindow: true })
-      const { sessionId } = await send("Target.attachToTarget", { targetId, flatten: true })
-      const tab = new Tab((method, params) => send(method, params, sessionId), server.address().port)
+      const tab = await attach(send, targetId, server.address().port)
       await tab.resize(width, height)
       return tab
     })
@@ -72,6 +71,20 @@ async function connect(browser) {
   }
 }
 
+async function attach(send, targetId, port) {
+  const { sessionId } = await send("Target.attachToTarget", { targetId, flatten: true })
+  const tab = new Tab((method, params) => send(method, params, sessionId), port)
+  tab.duplicate = async () => {
+    await tab.send("Runtime.evaluate", { expression: "void open(location.href)", userGesture: true })
+    const { targetInfos } = await send("Target.getTargets")
+    const opened = await attach(send, targetInfos.find(it => it.openerId == targetId).targetId, port)
+    await opened.until(() => document.querySelector("p") != null)
+    return opened
+  }
+
+  return tab
+}
+
 class Tab {
   constructor(send, port) {
     this.send = send
@@ -107,10 +120,10 @@ class Tab {
   visit(url) { return this.navigate("Page.navigate", { url }) }
   reload() { return this.navigate("Page.reload") }
 
-  // Presses Back for -1, and Forward for 1.
-  async go(direction) {
+  // Goes this far through the history, so -1 is Back and 1 is Forward.
+  async go(distance) {
     const { currentIndex, entries } = await this.send("Page.getNavigationHistory")
-    await this.navigate("Page.navigateToHistoryEntry", { entryId: entries[currentIndex + direction].id })
+    await this.navigate("Page.navigateToHistoryEntry", { entryId: entries[currentIndex + distance].id })
   }
 
   resize(width, height) {
