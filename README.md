@@ -29,14 +29,23 @@ SPEC.md leaves the rest open, and this is what was decided:
 - A walker may step backward, even onto its own bank. One that has crossed stays there.
 - A stranded walker stays put, but "stranded" isn't final. If its slab drifts, it goes home, and walks again if there's a route from there.
 - There's no Redo, and a game that's replaced or closed needn't be recoverable.
-- Each tab plays its own game, and keeps it through a reload. A new tab opens the game that changed last, so that's the only one that outlasts its tab.
+- Each tab plays its own game. A new tab opens the game that changed last, so that's the only one that outlasts its tab.
 - A water and a number always give the same bridge, in later versions too, since a save holds only its setup, who went first and its steps. A new kind of bridge needs a new water.
+
+## Coming back
+
+1. A reload, Back, Forward and the game's address all give that tab's latest game: its setup, who went first, every step, practice and its card.
+2. Coming back never counts a result or brings in another tab's game, and doesn't change what a new tab opens. A step that the page still owes is then taken as usual.
+3. Where the browser won't store a game, Back still gives it as it was left, if the browser has kept that page.
+
+- A duplicated tab is a game of its own. The exception is one that's duplicated while it's on some other page, which the game can't tell from the first: each may then come back to what the other has played.
+- A copy of each tab's game is kept in local storage. It's removed when the game is opened a day or more after that tab last used it.
 
 ## Who goes first
 
 1. A water and a number give the same ice whoever goes first, and all the rules of a crossing are kept.
 2. Undo never takes back the page's opening step.
-3. A reload never changes who went first, and never loses or repeats a step.
+3. Coming back never changes who went first, and never loses or repeats a step.
 
 - With "The page goes first" ticked in "New crossing", the page opens a single crossing, or a match's first leg. It steps by itself, at the rival's skill, and you still lead the orange party from the west bank.
 - The choice belongs to the game. "Try this bridge again", "Another bridge", a reload and a new tab all keep it, and only "Set out" changes it.
@@ -80,7 +89,7 @@ The ticket left these open, and this is what was decided:
 The proofs are about the code that works out the game. Three gaps apply to all of them:
 
 - **The controls and the screen are only tested.** That includes that each button, key and tick box asks for the right thing, that the page steps when it should, and what's written and drawn.
-- **Saving and loading are only tested.** If the browser won't store a game, the page says so, and a reload may then lose steps.
+- **Saving, loading and coming back are only tested.** If the browser won't store a game, the page says so, and a reload may then lose steps.
 - **Not every hang or panic is ruled out.** Unless a line says otherwise, it's about the answer, provided that there is one. Building a bridge from its number is only tested, on every bridge.
 
 **The rules,** for any ice and either side (walkers, web, ice and game):
@@ -126,6 +135,8 @@ The proofs are about the code that works out the game. Three gaps apply to all o
 - It looks for an earlier result first, and never replaces one that it can read. But if two tabs end a match on the same bridge and rival at almost the same moment, both may say "Added", and the later result may stand.
 - It answers "practice" just for a practice match, and "already has" just when it found a result. Otherwise it answers "added" or "couldn't be saved", according to what the browser said.
 
+Catching up after Back or Forward never calls the code that stores a result, and the code that keeps a tab's copy never writes to the record (session and handover).
+
 The rest is only tested: that a match is handed to `store` at its last step, that no other code changes a result, that each water, number and rival has its own place in storage, and that results are read back and counted correctly.
 
 **The page's player, and hints** (rival and outlook): the search always ends, and gives an allowed step unless the game is over.
@@ -136,7 +147,7 @@ The rest is only tested: that a match is handed to `store` at its last step, tha
 
 ## What's checked as it runs
 
-- A save that can't be read, or has a number out of range, is passed over. A tab then opens the game that changed last, or else a fresh one.
+- A save that can't be read, or has a number out of range, is passed over. A tab then opens its other copy, or the game that changed last, or else a fresh one.
 - A saved return leg is dropped unless the first leg's steps reach its end. Opening a save never counts a result.
 - A step that isn't allowed is refused by the story. If the session should ever try one, that handler panics and the game stays as it was.
 - Outside the rules, an index or a sum that the compiler couldn't prove safe is guarded.
@@ -155,6 +166,7 @@ The rest is only tested: that a match is handed to `store` at its last step, tha
 - In those games, once a step has played out, each slab's name is clear of walkers, numerals, tags and the pointer, and each walker is inside the picture.
 - In a few positions, the canvas writes the right names, numerals and tags in the right places. Its pixels show that they're visible, that 6, 7 and 8 differ, where slabs, links and walkers are, and which ring a step has.
 - The page follows its story through any two of a step, Undo, a reload and a new crossing. Two tabs each follow their own.
+- A tab shows the game that it last showed, after random returns by a reload, its address, Back and Forward, from this site and from another, with the back/forward cache on. There are tests too of a step that was under way, a duplicated tab, and storage that's full or blocked.
 - After any two of a key, a move of the pointer and a hint, Enter takes no step but the one that's previewed.
 - After any two of a tap, a hint, the S key and a move of the mouse, a tap takes the step that's in the status line, and only previews any other.
 - What's in view on both sizes of phone, at the start on each water, at an end, and with the longest rows of buttons, in a crossing and in a match, and that "New crossing" fits both without scrolling. No card covers ice at eight sizes from 320 to 1920 wide.
@@ -173,7 +185,7 @@ It's all in site/src.
 | What a step did, and its words | outcome, words, captions |
 | Where things are, and how they move | stage, spots, motion, scene, pills |
 | Drawing | picture, scenery, floes, figures, marks, pen |
-| State | story, session, record, presses, sound |
+| State | story, session, handover, record, presses, sound |
 | Views | app, board, panels, chooser, ending, guide |
 
 The page uses Stet's look, icons, dialog and shortcuts. It leaves out extra/undo, since the list of steps that's logged and saved is already the history. It leaves out toasts and tooltips too, since previews and refusals share one status line, which never covers the ice. The record is three sentences, so it doesn't use extra/data_table. It's kept with `Storage`, a key for each result, since one `storage.slot` can lose a result when two tabs save together, and `storage.records` can't say at once whether it saved.

@@ -102,3 +102,23 @@ test("a tab and its duplicate each come back to their own game", () =>
       assert.deepEqual(await game(either), shown)
     }
   }))
+
+test("where the browser allows no storage, Back keeps the game that was left", () =>
+  withChromium(async open => {
+    const tab = await open()
+    await tab.send("Page.enable")
+    await tab.send("Page.addScriptToEvaluateOnNewDocument", {
+      source: `for (const name of ["localStorage", "sessionStorage"]) {
+        Object.defineProperty(window, name, { get() { throw new DOMException("", "SecurityError") } })
+      }`,
+    })
+    await tab.visit(tab.game)
+    await setOut(tab, theMatch)
+    await march(tab, "Hauler", ["A1"])
+    const shown = await game(tab)
+    await tab.visit(tab.otherSite)
+    await tab.visit(tab.game)
+    assert.deepEqual(await tab.texts(".logbook li"), [])
+    await tab.go(-2)
+    assert.deepEqual(await game(tab), shown)
+  }))

@@ -4,6 +4,7 @@ import ./board { Board }
 import ./chooser { Chooser }
 import ./ending { Ending }
 import ./guide { Guide }
+import ./handover
 import ./panels { Logbook, Party, Record, Turn }
 import ./pen { CanvasLettering, Lettering }
 import ./presses
@@ -15,8 +16,14 @@ import ./words
 
 with Lettering = CanvasLettering {}
 
-// Besides the two slots that hold games, only `record.enter` writes to the browser's storage.
-claim never uses Storage.set except [record.enter, session.save, session.keep_the_opened_game]
+// Besides the code that keeps games, only `record.enter` writes to the browser's storage.
+claim never uses Storage.set except [
+  record.enter,
+  session.save,
+  session.keep_the_opened_game,
+  handover.write,
+  handover.identify_tab,
+]
 
 type Shortcut = pick(Walker) | next_step | hint | undo | new_crossing
 

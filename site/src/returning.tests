@@ -1,10 +1,11 @@
 // Coming back to the game in a tab. test/back-and-forward.mjs does so from another site too.
+import json
 import test_tabs { BrowserTab, css, wait }
 import ./legs {
   card, expect_record, march, open_the_opener, set_out_for, settle, standing, tie_the_match,
   turn_round,
 }
-import ./tabs { logbook, number_field, open_page, pick }
+import ./tabs { logbook, number_field, open_page }
 
 with test_tabs
 
@@ -113,4 +114,36 @@ test "Back keeps the steps that couldn't be stored" {
 
   tab.back()
   expect logbook(tab).size == 4
+}
+
+test "a page that was left during a step doesn't play on from there" {
+  set_time_limit(120s)
+  tab = open_the_opener()
+  tab.click("To A1")
+  wait(each(100ms, 700ms))
+  go_round(tab)
+  settle(tab)
+  march(tab, "Porter", ["A2"])
+  entries = logbook(tab)
+  back_twice(tab)
+  wait(3s)
+  expect entries.size == 4 and logbook(tab) == entries
+}
+
+test "what's kept for a closed tab goes after a day, and the games and the record stay" {
+  set_time_limit(120s)
+  tab = open_the_opener()
+  march(tab, "Hauler", ["A1"])
+  tab.store(:local, "record/wily/sound/1", `"won"`)
+  before = tab.stored_keys(:local)
+
+  // A page test begins on 2027-03-01, at 09:00.
+  for (id, noted) in [("old", "2027-02-28T08:00:00Z"), ("recent", "2027-02-28T10:00:00Z")] {
+    tab.store(:local, "tab/{id}/visit", json.fill(`{"noted": ?, "has_left": true}`, noted))
+    tab.store(:local, "tab/{id}/game", `{}`)
+  }
+
+  tab.reload()
+  expect tab.stored_keys(:local) == (before + ["tab/recent/game", "tab/recent/visit"]).sorted()
+  expect logbook(tab).size == 2
 }

@@ -4,6 +4,7 @@ import storage
 import ./bridge { BridgeNumber }
 import ./contest { Contest, Kind, replay_crossing, replay_match }
 import ./game { Step }
+import ./handover
 import ./motion { Motion }
 import ./outcome { Outcome, outcome_of }
 import ./record { Receipt }
@@ -33,9 +34,9 @@ const thinking_time = 150ms
 // Each tab keeps its own game, and a new tab opens the one that changed last.
 live own_save = storage.slot("own-crossing", Saved {}, area: :session)
 live latest_save = storage.slot("crossing", Saved {})
-live saved = @own_save.found else @latest_save.value
+var opened = handed_over() else @own_save.found else @latest_save.value
 
-pub var contest = reopen(@saved)
+pub var contest = reopen(@opened)
 pub live story = @contest.story()
 pub live setup = @story.setup
 
@@ -43,7 +44,7 @@ pub live setup = @story.setup
 pub live opener = @contest.first_leg.opener
 
 // It's settled by a match's last step, and saved, since the record may change afterward.
-pub var receipt: Receipt? = @saved.two_legs?.receipt
+pub var receipt: Receipt? = @opened.two_legs?.receipt
 
 // The answer to something that the person tried, such as a step onto thin ice.
 pub var notice = ""
@@ -131,6 +132,10 @@ fn note_rewind() {
 
 fn note_change() {
   save()
+  clear_status()
+}
+
+fn clear_status() {
   @hint = none
   @notice = ""
   look_away()
@@ -139,7 +144,10 @@ fn note_change() {
 fn save() {
   @own_save.set(to_save())
   @latest_save.set(to_save())
+  handover.put(json.encode(to_save()))
 }
+
+fn handed_over() -> Saved? { json.try_decode<Saved>(try handover.get()) }
 
 fn to_save() -> Saved {
   first = Saved { setup: @setup, opener: @opener, steps: @contest.first_leg.steps() }
@@ -157,8 +165,36 @@ fn reopen(found: Saved) -> Contest {
 }
 
 // Another tab may replace the latest save before anything has changed in this one.
-task keep_the_opened_game {
-  if @own_save.found is none { @own_save.set(to_save()) }
+fn keep_the_opened_game() {
+  if @own_save.found != to_save() { @own_save.set(to_save()) }
+}
+
+// Back and Forward can wake a page as it was left, though the tab has played on in another visit.
+task follow_the_tab {
+  keep_the_opened_game()
+  loop {
+    await Window.wait_for(["pageshow"])
+    catch_up()
+  }
+}
+
+fn catch_up() {
+  // It counts no result, and leaves alone the game that a new tab would open.
+  claim never uses Storage.set except [keep_the_opened_game]
+
+  @own_save.read_again()
+
+  // After a save that failed, what's in session storage is older than what's on the page.
+  own: Saved? = if @own_save.has_failed { none } else { @own_save.found }
+  latest = handed_over() else own else return
+  if latest == to_save() { return }
+  @contest = reopen(latest)
+  @receipt = latest.two_legs?.receipt
+  @preferred = :west_hauler
+  @finishing = :off
+  play_out.stop()
+  clear_status()
+  keep_the_opened_game()
 }
 
 pub fn choose(walker: Walker) {

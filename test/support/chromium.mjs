@@ -30,10 +30,12 @@ export async function withChromium(use) {
   const browser = spawn(process.env.CHROME_PATH ?? "chromium", [...flags, "about:blank"])
   try {
     const send = await connect(browser)
-    await use(async (width = 1280, height = 900) => {
+    await use(async () => {
       const { targetId } = await send("Target.createTarget", { url: "about:blank", newWindow: true })
       const tab = await attach(send, targetId, server.address().port)
-      await tab.resize(width, height)
+
+      // A small picture is quick to draw.
+      await tab.resize(375, 667)
       return tab
     })
   } finally {
