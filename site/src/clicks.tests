@@ -2,8 +2,9 @@
 // and the Porter waits at (80, 356).
 import test_tabs { BrowserTab, css }
 import ./legs { open_the_opener, settle }
-import ./stage { Point }
-import ./tabs { logbook, point, press }
+import ./stage { Point, Stage }
+import ./story { Setup, Story }
+import ./tabs { logbook, open_phone, point, press, prompt, tap_at }
 
 with test_tabs
 
@@ -32,4 +33,40 @@ test "a drag to a slab takes no step, and a click that wobbles does" {
   drag(tab, a2, a2.plus(5.0, 0.0))
   settle(tab)
   expect logbook(tab) == ["The page's Scout steps to E2.", "Your Porter steps to A2."]
+}
+
+// The pointer is moved away first, so that a refusal isn't hidden by a preview.
+fn state(tab: BrowserTab) -> List<Text> {
+  tab.hover(css("h1"))
+  logbook(tab) + picked(tab) + [prompt(tab)]
+}
+
+test "a press from any one thing to another does nothing, and within one it's a click" {
+  set_time_limit(180s)
+  (scout, b2, sea) = (Point(80.0, 235.0), Point(408.0, 432.0), Point(600.0, 570.0))
+  (west_snow, east_snow) = (Point(40.0, 560.0), Point(1150.0, 560.0))
+  things = [scout, porter, a1, a2, b2, west_snow, east_snow, sea]
+  from = each(things)
+  tab = open_the_opener()
+  before = state(tab)
+  beyond_the_picture = [Point(-20.0, 560.0), Point(40.0, 640.0), Point(1220.0, 560.0)]
+  for to in things.filter(other => other != from) + beyond_the_picture {
+    drag(tab, from, to)
+    expect state(tab) == before
+  }
+
+  drag(tab, from, from.plus(6.0, -4.0))
+  expect (state(tab) == before) == (from == sea)
+}
+
+// A2's reach ends at x = 280. The browser still calls a slide this short a tap.
+test "a finger that slides on to a previewed slab, or off it, doesn't take the step" {
+  (from, to) = each((276.0, 284.0), (284.0, 276.0), (268.0, 276.0))
+  tab = open_phone(Story(Setup { span: :narrows, number: 45 }), width: 1280, height: 900)
+  tap_at(tab, Stage(:narrows, false), a2)
+  scale = tab.bounding_box(css("canvas")).width / 1200.0
+  tab.finger_down(css("canvas"), from * scale, 362.0 * scale)
+  tab.finger_move(css("canvas"), to * scale, 362.0 * scale)
+  tab.finger_up()
+  expect logbook(tab).size == if max(from, to) < 280.0 { 1 } else { 0 }
 }
