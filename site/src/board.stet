@@ -53,12 +53,23 @@ fn fit(canvas: HTMLCanvasElement) -> F64 {
 }
 
 fn target_of(event: PointerEvent) -> Target? {
+  // A finger is still heard after it has slid off the picture.
+  if not (0.0 <= event.x <= event.width and 0.0 <= event.y <= event.height) { return none }
   scale = @stage.width() / event.width
   target_at(@stage, session.game, Point(event.x * scale, event.y * scale))
 }
 
+// The browser reports a click wherever on the canvas a press began and ended. It counts only if all
+// of its events were on the same thing.
+var pressed: Target? = none
+
+fn follow_press(event: PointerEvent) {
+  if target_of(event) != @pressed { @pressed = none }
+}
+
 fn pick_or_step(event: PointerEvent) {
-  match target_of(event) {
+  follow_press(event)
+  match @pressed {
     some(:walker(walker)) => session.choose(walker)
     some(:place(place)) => presses.click(event, place)
     none => {}
@@ -83,11 +94,15 @@ pub view Board() {
     on.pointermove={hover(event)}
     on.pointerleave={presses.point_at(event, none)}
   >
+    // On the div, on.pointerdown would capture the pointer.
     <canvas
       role="img"
       aria-label="The ice bridge. {words.survey(session.setup.span, session.game)}"
       style.aspect-ratio="{@stage.width()} / {@stage.height()}"
       on.mount={await animate(element)}
+      on.pointerdown={@pressed = target_of(event)}
+      on.mousedown={follow_press(event)}
+      on.pointerup={follow_press(event)}
     ></canvas>
   </div>
 }

@@ -49,7 +49,7 @@ test "a press from any one thing to another does nothing, and within one it's a 
   from = each(things)
   tab = open_the_opener()
   before = state(tab)
-  beyond_the_picture = [Point(-20.0, 560.0), Point(40.0, 640.0), Point(1220.0, 560.0)]
+  beyond_the_picture = [Point(-8.0, 560.0), Point(40.0, 640.0), Point(1208.0, 560.0)]
   for to in things.filter(other => other != from) + beyond_the_picture {
     drag(tab, from, to)
     expect state(tab) == before
