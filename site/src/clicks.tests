@@ -1,7 +1,7 @@
 // What counts as a click in the picture. On The Narrows, A1 is at (216, 204) and A2 at (216, 356),
 // and the Porter waits at (80, 356).
 import test_tabs { BrowserTab, css }
-import ./legs { open_the_opener, settle }
+import ./legs { card, march, open_the_opener, settle }
 import ./stage { Point, Stage }
 import ./story { Setup, Story }
 import ./tabs { logbook, open_phone, point, press, prompt, tap_at }
@@ -69,4 +69,40 @@ test "a finger that slides on to a previewed slab, or off it, doesn't take the s
   tab.finger_move(css("canvas"), to * scale, 362.0 * scale)
   tab.finger_up()
   expect logbook(tab).size == if max(from, to) < 280.0 { 1 } else { 0 }
+}
+
+// Neither the mouse nor two taps get any answer there.
+fn expect_no_place(tab: BrowserTab, at: Point) {
+  before = state(tab)
+  point(tab, at.x, at.y)
+  expect before.last() == prompt(tab) and not tab.is_visible(css(".pointing"))
+  press(tab, at.x, at.y)
+  for _ in 0..2 { tap_at(tab, Stage(:narrows, false), at) }
+  expect state(tab) == before
+}
+
+test "the sky and the mountains above the west bank are no place, and its snow is" {
+  set_time_limit(120s)
+  tab = open_the_opener()
+  march(tab, "Hauler", ["A1"])
+  for at in [Point(20.0, 20.0), Point(20.0, 120.0), Point(1180.0, 20.0)] {
+    expect_no_place(tab, at)
+  }
+
+  expect logbook(tab).size == 2
+  press(tab, 40.0, 560.0)
+  expect logbook(tab).reversed()[2]
+    == "Your Hauler steps to the west bank. A1 melts away. Your Hauler is stranded."
+}
+
+test "the sky above the east bank is no place, and its snow is" {
+  set_time_limit(120s)
+  tab = open_the_opener()
+  march(tab, "Hauler", ["A1"])
+  march(tab, "Porter", ["A2", "B2", "C2", "D1", "E2"])
+  expect_no_place(tab, Point(1180.0, 20.0))
+  expect logbook(tab).size == 9
+  press(tab, 1150.0, 560.0)
+  settle(tab)
+  expect card(tab) == ["First leg: you 2, the page 0"]
 }
