@@ -77,6 +77,7 @@ The ticket left these open, and this is what was decided:
 - A tap never takes a step other than the one that's already previewed, whether by a tap, a hint, the mouse or the keys. A tap on any other allowed step previews it, and the status line then ends "Tap again to go." Slabs, banks and step buttons all work alike.
 - A tap's preview has no time limit. Picking a walker, a hint, a refused step, Undo and a new crossing each drop it, and a tap on the open sea doesn't.
 - In the picture, a click or a tap counts only if it begins and ends on the same walker, slab or bank. Any other takes no step, picks nobody and gives no refusal. One of your walkers and the slab that it stands on are two things.
+- The sky and the mountains are no place, like the open sea. Pointing, clicking or tapping there previews nothing, takes no step and gives no refusal.
 - A mouse, a pen or Enter takes a step at once, even on a device with a touch screen.
 - At 375×667 and 390×800, the whole picture, the tools, the step buttons and three lines of the status line are in view together. Nothing covers the ice, and a preview moves neither the picture nor a button. A longer preview runs on downward, and a shorter screen gets a smaller picture.
 - On those phones, a match's line and all of each card are in view as well, and so is the whole of "New crossing", even with a bad number. Each of its choices fits its field. No card covers ice at any size.
@@ -171,6 +172,7 @@ The rest is only tested: that a match is handed to `store` at its last step, tha
 - After any two of a key, a move of the pointer and a hint, Enter takes no step but the one that's previewed.
 - After any two of a tap, a hint, the S key and a move of the mouse, a tap takes the step that's in the status line, and only previews any other.
 - A press from one thing in the picture to another does nothing, for each pair of eight things, and nor does a finger that slides over a slab's edge.
+- Over a grid of points on each water, a bank is its snow and the water's edge beside it, and the sky is nothing.
 - What's in view on both sizes of phone, at the start on each water, at an end, and with the longest rows of buttons, in a crossing and in a match, and that "New crossing" fits both without scrolling. No card covers ice at eight sizes from 320 to 1920 wide.
 - The previews, the logbook's words, the score, the keys, the buttons' order, bad bridge numbers and saving.
 

@@ -58,6 +58,7 @@ pub fn Stage.ashore(self, bank: Place, inland: F64, aside: F64) -> Point {
 }
 
 pub fn Stage.bank_at(self, point: Point) -> Place? {
+  if point.y < @horizon() { return none }
   along = if @is_upright { @height() - point.y } else { point.x }
   reach = @bank_depth() + 12.0
   if along < reach { west_bank } else if along > @length() - reach { east_bank } else { none }
