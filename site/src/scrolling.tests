@@ -1,7 +1,9 @@
 // Moving the mouse never scrolls the page.
 import test_tabs { BrowserTab, css }
+import ./game { Game }
 import ./legs { open_the_opener }
-import ./tabs { logbook, point, prompt }
+import ./stage { Point, Stage }
+import ./tabs { logbook, point, prompt, resume, wander }
 
 with test_tabs
 
@@ -18,4 +20,44 @@ test "in a short window, pointing at a slab after S leaves the page where it is"
   expect prompt(tab).starts_with("If you go there: Your Hauler steps to A2.")
   tab.press("enter")
   expect logbook(tab).size == 1 and logbook(tab)[0].starts_with("Your Hauler steps to A2.")
+}
+
+// Where the middle of each step button, and of each of the Hauler's next slabs, is in the window.
+fn previewing_points(tab: BrowserTab, stage: Stage, game: Game) -> List<Point> {
+  canvas = tab.bounding_box(css("canvas"))
+  scale = canvas.width / stage.width()
+  slabs =
+    game.steps().filter(step => step.walker == :west_hauler).map(step => stage.center(step.to))
+  slabs.map(at => Point(canvas.x + at.x * scale, canvas.y + at.y * scale))
+    + tab.bounding_boxes(css(".choice")).map(box => Point(box.x + 9.0, box.y + box.height / 2.0))
+}
+
+type Scroll = to_the_top | to_the_buttons | to_the_bottom
+
+// The Hauler's first preview here is several lines longer than the others, so the page's height
+// changes as the mouse moves.
+test "the mouse never scrolls the page, in any window, from any place, whatever has the focus" {
+  set_time_limit(120s)
+  (width, height) = each((375, 667), (800, 500), (1000, 900), (1366, 500))
+  scroll = each(Scroll.all)
+  told = wander(:narrows, 21, 6)
+  tab = resume(told)
+  tab.resize(width, height)
+  for key in ["3", "s"] {
+    tab.point_at(css("main"), 1.0, scrolled(tab) + 1.0)
+    tab.press(key)
+    tab.scroll_by(css("main"), 0.0, match scroll {
+      :to_the_top => -5000.0
+      :to_the_buttons => tab.bounding_box(css(".turn")).y + 2.0
+      :to_the_bottom => 5000.0
+    })
+
+    frame = tab.bounding_box(css("main"))
+    for at in previewing_points(tab, Stage(:narrows, width <= 700), told.game()) {
+      if not (0.0 < at.y < F64(height)) { continue }
+      tab.point_at(css("main"), at.x - frame.x, at.y - frame.y)
+      expect scrolled(tab) == -frame.y
+      expect prompt(tab).starts_with("If you go there: ")
+    }
+  }
 }
