@@ -78,6 +78,7 @@ The ticket left these open, and this is what was decided:
 - A tap's preview has no time limit. Picking a walker, a hint, a refused step, Undo and a new crossing each drop it, and a tap on the open sea doesn't.
 - In the picture, a click or a tap counts only if it begins and ends on the same walker, slab or bank. Any other takes no step, picks nobody and gives no refusal. One of your walkers and the slab that it stands on are two things.
 - The sky and the mountains are no place, like the open sea. Pointing, clicking or tapping there previews nothing, takes no step and gives no refusal.
+- Moving the mouse never scrolls the page. The S key may, to bring its button into view.
 - A mouse, a pen or Enter takes a step at once, even on a device with a touch screen.
 - At 375×667 and 390×800, the whole picture, the tools, the step buttons and three lines of the status line are in view together. Nothing covers the ice, and a preview moves neither the picture nor a button. A longer preview runs on downward, and a shorter screen gets a smaller picture.
 - On those phones, a match's line and all of each card are in view as well, and so is the whole of "New crossing", even with a bad number. Each of its choices fits its field. No card covers ice at any size.
@@ -173,6 +174,7 @@ The rest is only tested: that a match is handed to `store` at its last step, tha
 - After any two of a tap, a hint, the S key and a move of the mouse, a tap takes the step that's in the status line, and only previews any other.
 - A press from one thing in the picture to another does nothing, for each pair of eight things, and nor does a finger that slides over a slab's edge.
 - Over a grid of points on each water, a bank is its snow and the water's edge beside it, and the sky is nothing.
+- Pointing at each step leaves the page where it is, in five windows and from three scroll positions, with and without the focus on a step.
 - What's in view on both sizes of phone, at the start on each water, at an end, and with the longest rows of buttons, in a crossing and in a match, and that "New crossing" fits both without scrolling. No card covers ice at eight sizes from 320 to 1920 wide.
 - The previews, the logbook's words, the score, the keys, the buttons' order, bad bridge numbers and saving.
 

@@ -20,6 +20,7 @@
 main {
   display: grid;
   grid-template-columns: minmax(0, 1fr);
+  align-content: start;
   gap: 12px;
   width: min(100%, max(980px, 200dvh - 470px));
   margin: 0 auto;
@@ -74,6 +75,10 @@ p { margin: 0 }
 
 .controls { display: grid; grid-template-columns: 19rem 1fr 19rem; gap: 12px }
 .controls > section, .notes > section { padding: 10px 14px; border-radius: 14px; background: var(--card) }
+
+/* Where the parties are below the status line, the browser would scroll to hold them still as a
+   preview grows. */
+.party { overflow-anchor: none }
 
 .party header { display: flex; align-items: baseline; justify-content: space-between }
 .party h2 { color: var(--side) }

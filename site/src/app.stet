@@ -59,6 +59,7 @@ fn focus_next_step() {
 
 view Page() {
   <main
+    style.min-height="{presses.least_page_height}px"
     on.keydown={if @listener.press(event, commands) is some(shortcut) { run(shortcut) }}
     on.pointerdown={presses.begin(event)}
   >

@@ -1,4 +1,5 @@
 // The controls and the log below the canvas. The whole game can be played from here.
+import browser
 import ./outcome { Outcome }
 import ./presses
 import ./record
@@ -74,14 +75,17 @@ task keep_focus_with_preview {
 
   await next_draw()
   if not Window.find(".choice", "").any(((_, has_focus)) => has_focus) { return }
-  match session.choices.find_where(choice => choice.step == session.preview?.step) {
-    some(shown) => Window.focus_match(".choice", shown)
-    none => Window.focus("turn")
+  selector = match session.choices.find_where(choice => choice.step == session.preview?.step) {
+    some(shown) => ".choice:nth-child({shown + 1})"
+    none => ".turn"
   }
+
+  // It may be the mouse that changed the preview, so the page has to stay where it is.
+  if document.query_selector(selector) is some(next) { next.focus(prevent_scroll: true) }
 }
 
 pub view Turn() {
-  <section id="turn" class="turn" tabindex="-1">
+  <section class="turn" tabindex="-1">
     <h2>{heading()}</h2>
     <div class="choices">
       for choice in session.choices key choice.step.to { <Choice outcome={choice}/> }

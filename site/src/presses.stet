@@ -1,16 +1,23 @@
 // Tells a finger from the mouse and the keys, for the canvas and the step buttons alike.
+import browser
 import ./session
 import ./web { Place }
 
 // Not every browser's click says that it came from a finger, so that's noted as the press begins.
 var is_finger = false
 
+// A shorter preview makes the page shorter, which would scroll it if its end were in view. So the
+// page keeps at least the height that reached the window's bottom when the pointer last moved.
+pub var least_page_height = 0.0
+
 pub fn begin(event: PointerEvent) { @is_finger = event.touch }
 
 // The pointer and the focus both give previews. If a finger moved either on its way to the click,
 // the tap would be judged by a preview that nobody had seen.
 pub fn point_at(event: PointerEvent, place: Place?) {
-  if not event.touch { session.point_at(place) }
+  if event.touch { return }
+  @least_page_height = window.scroll_y + F64(window.inner_height)
+  session.point_at(place)
 }
 
 pub fn hold_focus(event: PointerEvent) {

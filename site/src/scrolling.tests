@@ -3,11 +3,24 @@ import test_tabs { BrowserTab, css }
 import ./game { Game }
 import ./legs { open_the_opener }
 import ./stage { Point, Stage }
-import ./tabs { logbook, point, prompt, resume, wander }
+import ./tabs { logbook, prompt, resume, wander }
 
 with test_tabs
 
 fn scrolled(tab: BrowserTab) -> F64 { -tab.bounding_box(css("main")).y }
+
+// This takes a point of the window. Pointing into the canvas would scroll all of it into view
+// first.
+fn move_to(tab: BrowserTab, at: Point) {
+  frame = tab.bounding_box(css("main"))
+  tab.point_at(css("main"), at.x - frame.x, at.y - frame.y)
+}
+
+fn in_window(tab: BrowserTab, stage: Stage, at: Point) -> Point {
+  canvas = tab.bounding_box(css("canvas"))
+  scale = canvas.width / stage.width()
+  Point(canvas.x + at.x * scale, canvas.y + at.y * scale)
+}
 
 test "in a short window, pointing at a slab after S leaves the page where it is" {
   tab = open_the_opener()
@@ -15,7 +28,7 @@ test "in a short window, pointing at a slab after S leaves the page where it is"
   tab.press("s")
   tab.scroll_by(css(".choice:focus"), 0.0, -2000.0)
   expect scrolled(tab) == 0.0
-  point(tab, 216.0, 356.0)
+  move_to(tab, in_window(tab, Stage(:narrows, false), Point(216.0, 356.0)))
   expect scrolled(tab) == 0.0
   expect prompt(tab).starts_with("If you go there: Your Hauler steps to A2.")
   tab.press("enter")
@@ -24,21 +37,18 @@ test "in a short window, pointing at a slab after S leaves the page where it is"
 
 // Where the middle of each step button, and of each of the Hauler's next slabs, is in the window.
 fn previewing_points(tab: BrowserTab, stage: Stage, game: Game) -> List<Point> {
-  canvas = tab.bounding_box(css("canvas"))
-  scale = canvas.width / stage.width()
-  slabs =
-    game.steps().filter(step => step.walker == :west_hauler).map(step => stage.center(step.to))
-  slabs.map(at => Point(canvas.x + at.x * scale, canvas.y + at.y * scale))
+  steps = game.steps().filter(step => step.walker == :west_hauler)
+  steps.map(step => in_window(tab, stage, stage.center(step.to)))
     + tab.bounding_boxes(css(".choice")).map(box => Point(box.x + 9.0, box.y + box.height / 2.0))
 }
 
 type Scroll = to_the_top | to_the_buttons | to_the_bottom
 
-// The Hauler's first preview here is several lines longer than the others, so the page's height
+// One of the Hauler's previews here is much longer than the others, so the page's height
 // changes as the mouse moves.
 test "the mouse never scrolls the page, in any window, from any place, whatever has the focus" {
   set_time_limit(120s)
-  (width, height) = each((375, 667), (800, 500), (1000, 900), (1366, 500))
+  (width, height) = each((280, 667), (375, 667), (800, 500), (1000, 900), (1366, 500))
   scroll = each(Scroll.all)
   told = wander(:narrows, 21, 6)
   tab = resume(told)
@@ -52,11 +62,12 @@ test "the mouse never scrolls the page, in any window, from any place, whatever 
       :to_the_bottom => 5000.0
     })
 
-    frame = tab.bounding_box(css("main"))
-    for at in previewing_points(tab, Stage(:narrows, width <= 700), told.game()) {
+    before = scrolled(tab)
+    points = previewing_points(tab, Stage(:narrows, width <= 700), told.game())
+    for at in points + points.reversed() {
       if not (0.0 < at.y < F64(height)) { continue }
-      tab.point_at(css("main"), at.x - frame.x, at.y - frame.y)
-      expect scrolled(tab) == -frame.y
+      move_to(tab, at)
+      expect scrolled(tab) == before
       expect prompt(tab).starts_with("If you go there: ")
     }
   }
