@@ -1,0 +1,40 @@
+#!/usr/bin/env node
+// The browser's font size is a setting that a page test can't change.
+import assert from "node:assert/strict"
+import { test } from "node:test"
+import { withChromium } from "./support/chromium.mjs"
+import { setOut, theMatch } from "./support/play.mjs"
+
+// Runs in the page, and lists what's wrong with it.
+function faults(size) {
+  const found = []
+  const status = document.querySelector(".prompt")
+  if (status.offsetWidth < 250) found.push(`the status line is ${status.offsetWidth} wide`)
+  if (parseFloat(getComputedStyle(status).fontSize) < size * 0.875) found.push("its text has shrunk")
+  for (const box of document.querySelectorAll("html")) {
+    if (box.scrollWidth > box.clientWidth) found.push(`${box.className} ${box.localName} is too wide`)
+  }
+
+  return found
+}
+
+async function expectRoom(tab, sizes, widths) {
+  const found = []
+  for (const size of sizes) {
+    await tab.send("Page.setFontSizes", { fontSizes: { standard: size } })
+    for (const width of widths) {
+      await tab.resize(width, 768)
+      for (const fault of await tab.run(faults, size)) found.push(`size ${size} at ${width}: ${fault}`)
+    }
+  }
+
+  assert.deepEqual(found, [])
+}
+
+test("at sizes 20 and 24, the status line has room and nothing scrolls sideways", () =>
+  withChromium(async open => {
+    const tab = await open()
+    await tab.visit(tab.game)
+    await setOut(tab, theMatch)
+    await expectRoom(tab, [20, 24], [375, 961, 1024, 1366, 1920])
+  }))
