@@ -3,7 +3,7 @@
 import assert from "node:assert/strict"
 import { test } from "node:test"
 import { withChromium } from "./support/chromium.mjs"
-import { setOut, theMatch } from "./support/play.mjs"
+import { march, setOut, settle, theMatch } from "./support/play.mjs"
 
 // Runs in the page, and lists what's wrong with it.
 function faults(size) {
@@ -11,7 +11,7 @@ function faults(size) {
   const status = document.querySelector(".prompt")
   if (status.offsetWidth < 250) found.push(`the status line is ${status.offsetWidth} wide`)
   if (parseFloat(getComputedStyle(status).fontSize) < size * 0.875) found.push("its text has shrunk")
-  for (const box of document.querySelectorAll("html")) {
+  for (const box of document.querySelectorAll("html, dialog, section, ol, .tools, .walker")) {
     if (box.scrollWidth > box.clientWidth) found.push(`${box.className} ${box.localName} is too wide`)
   }
 
@@ -37,4 +37,31 @@ test("at sizes 20 and 24, the status line has room and nothing scrolls sideways"
     await tab.visit(tab.game)
     await setOut(tab, theMatch)
     await expectRoom(tab, [20, 24], [375, 961, 1024, 1366, 1920])
+  }))
+
+test("every screen has room at sizes from 16 to 24, in windows from 375 to 1920 wide", () =>
+  withChromium(async open => {
+    const tab = await open()
+    const sweep = () => expectRoom(tab, [16, 18, 21, 24], [375, 480, 701, 800, 961, 1100, 1366, 1920])
+    await tab.visit(tab.game)
+    await setOut(tab, theMatch)
+    await tab.click("Hint")
+    await tab.click("Keys")
+    await march(tab, "Hauler", ["A1"])
+    await march(tab, "Porter", ["A2", "B2", "C2", "D1", "E2"])
+    assert.deepEqual(await tab.texts(".finish"), ["Finish for me"])
+    await sweep()
+
+    await march(tab, "Porter", ["the east bank"])
+    await sweep()
+
+    await tab.click("Play the return leg")
+    await settle(tab)
+    await march(tab, "Hauler", ["A1"])
+    await march(tab, "Porter", ["A2", "B2"])
+    assert.deepEqual(await tab.texts(".ending h2"), ["The match is a tie, 2 all"])
+    await sweep()
+
+    await tab.click("New crossing")
+    await sweep()
   }))
