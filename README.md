@@ -82,6 +82,7 @@ The ticket left these open, and this is what was decided:
 - A mouse, a pen or Enter takes a step at once, even on a device with a touch screen.
 - At 375×667 and 390×800, the whole picture, the tools, the step buttons and three lines of the status line are in view together. Nothing covers the ice, and a preview moves neither the picture nor a button. A longer preview runs on downward, and a shorter screen gets a smaller picture.
 - On those phones, a match's line and all of each card are in view as well, and so is the whole of "New crossing", even with a bad number. Each of its choices fits its field. No card covers ice at any size.
+- With the browser's font size from 16 to 24, in windows from 375 to 1920 wide, the status line is at least 250 pixels wide and nothing scrolls sideways. The text keeps its size, so the parties move below the status line, and you may have to scroll down.
 - "Finish for me" is offered whenever it's your move and the page can't move. It plays your side by a search that can miss the best score. It stops as soon as a boat lets the page move again, and the status line says so if your move comes again.
 - The step buttons go from the west bank, through the slabs by letter and number, to the east bank. The S key follows that order.
 - Every slab shows its name, clear of walkers, numerals and tags, even while someone stands on it.
@@ -176,6 +177,7 @@ The rest is only tested: that a match is handed to `store` at its last step, tha
 - Over a grid of points on each water, a bank is its snow and the water's edge beside it, and the sky is nothing.
 - Pointing at each step leaves the page where it is, in five windows and from three scroll positions, with and without the focus on a step.
 - What's in view on both sizes of phone, at the start on each water, at an end, and with the longest rows of buttons, in a crossing and in a match, and that "New crossing" fits both without scrolling. No card covers ice at eight sizes from 320 to 1920 wide.
+- The status line's width, and that nothing spills sideways, in play, at both of a match's cards and in "New crossing", at four font sizes in eight windows.
 - The previews, the logbook's words, the score, the keys, the buttons' order, bad bridge numbers and saving.
 
 The scenery and the ring along a bank were checked only by eye, and nobody has listened to the sound. That the choices in "New crossing" fit was checked by eye too, and a test only counts their characters. The fullest record, of 89,991 results, was tried once by hand, and opened in 0.7 seconds. Touch has been tried only with Chromium's simulated fingers.

@@ -18,6 +18,7 @@
 
 /* The width is limited by the height too, so that the bridge and its controls share one screen. */
 main {
+  container-type: inline-size;
   display: grid;
   grid-template-columns: minmax(0, 1fr);
   align-content: start;
@@ -137,6 +138,12 @@ p { margin: 0 }
   .turn { grid-area: 1 / 1 / 2 / -1 }
 }
 
+/* The parties grow with the text, so large text needs the same in a wider window. */
+@container (max-width: 57rem) {
+  .controls { grid-template-columns: 1fr 1fr }
+  .turn { grid-area: 1 / 1 / 2 / -1 }
+}
+
 /* On a phone, the tools, the whole picture, the steps and the status line share the first screen. */
 @media (max-width: 700px) {
   main { gap: 4px; max-width: 480px; padding: 4px 4px 48px }
@@ -150,7 +157,7 @@ p { margin: 0 }
 
   /* A match's line takes most of its room from the gaps above the picture. */
   main:has(.standing) { --others: 195px; padding-top: 1px }
-  .standing { margin: -5px 0 -3px; padding-left: 4px; font-size: 0.75rem; line-height: 14px }
+  .standing { margin: -5px 0 -3px; padding-left: 4px; font-size: 0.75rem; line-height: 0.875rem }
 
   /* --others is the height that the others need, and 560 by 720 is the upright stage. */
   .board { justify-self: center; width: min(100%, max(280px, (100svh - var(--others, 190px)) * 560 / 720)) }
@@ -173,6 +180,11 @@ p { margin: 0 }
   .choice { padding-inline: 6px }
   .finish { position: absolute; top: 2px; right: 6px; height: 30px; min-height: 0 }
   .prompt { font-size: 0.875rem; line-height: 1.25rem }
+
+  /* Large text leaves no room beside the heading. */
+  @container (max-width: 17rem) {
+    .finish { position: static }
+  }
 
   /* The whole dialog fits a short phone, and the tick box's row is tall enough for a finger. */
   dialog { padding-inline: 16px }
