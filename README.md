@@ -6,14 +6,11 @@ Pick one of your orange walkers, and then a ringed slab. Point at a slab first t
 
 It's written in Stet, whose pages are experimental. It has been tried only in Chromium.
 
-    stet run --watch    # serves the page, and needs Node 22.15 or later
-    stet prove          # proves the claims
-    stet test           # runs the tests, some of them in Chromium
-    stet release        # writes the site to site/dist
-
-## An open question
-
-Who opens a match's return leg when "The page goes first" is ticked? The ticket for that box has the page take the first step "every time the walkers start on fresh ice", which would give it both legs. But each side must open one, or the match isn't fair and the record means little. So the page opens the first leg, and **you open the return leg**. Such a match counts like any other.
+    stet run --watch      # serves the page, and needs Node 22.15 or later
+    stet prove            # proves the claims
+    stet test             # runs the tests, some of them in Chromium
+    stet test --scripts   # also runs test/, which tries Back and large text in Chromium
+    stet release          # writes the site to site/dist
 
 ## The rules
 
@@ -47,7 +44,7 @@ SPEC.md leaves the rest open, and this is what was decided:
 2. Undo never takes back the page's opening step.
 3. Coming back never changes who went first, and never loses or repeats a step.
 
-- With "The page goes first" ticked in "New crossing", the page opens a single crossing, or a match's first leg. It steps by itself, at the rival's skill, and you still lead the orange party from the west bank.
+- With "The page goes first" ticked in "New crossing", the page opens a single crossing, or a match's first leg. It steps by itself, at the rival's skill, and you still lead the orange party from the west bank. You then open the return leg, and the match counts like any other.
 - The choice belongs to the game. "Try this bridge again", "Another bridge", a reload and a new tab all keep it, and only "Set out" changes it.
 - The box opens as it was when the game in play was set out, in a return leg too. It's unticked on a fresh page, and for a save from before there was a box.
 - Undo is disabled until you've taken a step of your own.
@@ -82,6 +79,7 @@ The ticket left these open, and this is what was decided:
 - A mouse, a pen or Enter takes a step at once, even on a device with a touch screen.
 - At 375×667 and 390×800, the whole picture, the tools, the step buttons and three lines of the status line are in view together. Nothing covers the ice, and a preview moves neither the picture nor a button. A longer preview runs on downward, and a shorter screen gets a smaller picture.
 - On those phones, a match's line and all of each card are in view as well, and so is the whole of "New crossing", even with a bad number. Each of its choices fits its field. No card covers ice at any size.
+- Only upright phones are promised. On its side, a phone may not show the picture and the status line together.
 - With the browser's font size from 16 to 24, in windows from 375 to 1920 wide, the status line is at least 250 pixels wide and nothing scrolls sideways. The text keeps its size, so the parties move below the status line, and you may have to scroll down.
 - "Finish for me" is offered whenever it's your move and the page can't move. It plays your side by a search that can miss the best score. It stops as soon as a boat lets the page move again, and the status line says so if your move comes again.
 - The step buttons go from the west bank, through the slabs by letter and number, to the east bank. The S key follows that order.
