@@ -36,6 +36,7 @@ SPEC.md leaves the rest open, and this is what was decided:
 3. Where the browser won't store a game, Back still gives it as it was left, if the browser has kept that page.
 
 - A duplicated tab is a game of its own. The exception is one that's duplicated while it's on some other page, which the game can't tell from the first: each may then come back to what the other has played.
+- A tab that's reloaded after a crash keeps its game, but is taken for a duplicate. If the browser has kept a visit from before the crash, Back to it can show an older position.
 - A copy of each tab's game is kept in local storage. It's removed when the game is opened a day or more after that tab last used it.
 
 ## Who goes first

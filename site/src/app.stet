@@ -22,7 +22,7 @@ claim never uses Storage.set except [
   session.save,
   session.keep_the_opened_game,
   handover.write,
-  handover.identify_tab,
+  handover.note_visit,
 ]
 
 type Shortcut = pick(Walker) | next_step | hint | undo | new_crossing

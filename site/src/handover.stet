@@ -34,16 +34,15 @@ pub fn write(name: Str, text: Str?) {
 }
 
 // A duplicated tab starts with the id of one that's still on the game, so it needs its own.
-pub fn identify_tab() -> Text {
-  claim before Storage.set(area, _, _) { area == :session }
-
-  if Storage.get(:session, "tab") is some(id) and is_vacant(id) { return id }
-  fresh = page.uuid()
-  _ = Storage.set(:session, "tab", fresh)
-  fresh
+fn identify_tab() -> Text {
+  if Storage.get(:session, "tab") is some(id) and is_vacant(id) { id } else { page.uuid() }
 }
 
-fn note_visit() {
+// The id is stored each time, since a page that's loaded ahead loses its first session storage.
+pub fn note_visit() {
+  claim before Storage.set(area, written, _) { area == :session or written.starts_with(prefix) }
+
+  _ = Storage.set(:session, "tab", @tab_id)
   write("{@tab_id}/visit", json.encode(Visit { noted: Clock.now(), has_left: @has_left }))
 }
 

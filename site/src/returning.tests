@@ -130,6 +130,20 @@ test "a page that was left during a step doesn't play on from there" {
   expect entries.size == 4 and logbook(tab) == entries
 }
 
+// A browser may load the page as its address is typed, with session storage that it then discards.
+test "a reload keeps the game, though the tab's id was swapped for an earlier one" {
+  set_time_limit(120s)
+  earlier = open_page()
+  set_out_for(earlier, "one_crossing", "sound", 155, "gentle")
+  id = earlier.stored(:session, "tab")
+  leave(earlier)
+  tab = open_the_opener()
+  tab.store(:session, "tab", id, is_heard: false)
+  march(tab, "Hauler", ["A1"])
+  tab.reload()
+  expect id is not none and logbook(tab).size == 2
+}
+
 test "what's kept for a closed tab goes after a day, and the games and the record stay" {
   set_time_limit(120s)
   tab = open_the_opener()
