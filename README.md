@@ -138,7 +138,7 @@ The proofs are about the code that works out the game. Three gaps apply to all o
 - It looks for an earlier result first, and never replaces one that it can read. But if two tabs end a match on the same bridge and rival at almost the same moment, both may say "Added", and the later result may stand.
 - It answers "practice" just for a practice match, and "already has" just when it found a result. Otherwise it answers "added" or "couldn't be saved", according to what the browser said.
 
-Catching up after Back or Forward never calls the code that stores a result, and the code that keeps a tab's copy never writes to the record (session and handover).
+Catching up after Back or Forward never calls the code that stores a result, and the code that keeps a tab's copy in local storage never writes to the record (session and handover).
 
 The rest is only tested: that a match is handed to `store` at its last step, that no other code changes a result, that each water, number and rival has its own place in storage, and that results are read back and counted correctly.
 
@@ -179,7 +179,7 @@ The rest is only tested: that a match is handed to `store` at its last step, tha
 - The status line's width, and that nothing spills sideways, in play, at both of a match's cards and in "New crossing", at four font sizes in eight windows.
 - The previews, the logbook's words, the score, the keys, the buttons' order, bad bridge numbers and saving.
 
-The scenery and the ring along a bank were checked only by eye, and nobody has listened to the sound. That the choices in "New crossing" fit was checked by eye too, and a test only counts their characters. The fullest record, of 89,991 results, was tried once by hand, and opened in 0.7 seconds. Touch has been tried only with Chromium's simulated fingers.
+The scenery and the ring along a bank were checked only by eye, and nobody has listened to the sound. That the choices in "New crossing" fit was checked by eye too, and a test only counts their characters. The fullest record, of 89,991 results, was tried by hand, and opened in about 1.5 seconds. Touch has been tried only with Chromium's simulated fingers.
 
 ## The code
 
