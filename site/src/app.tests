@@ -1,6 +1,7 @@
 // The first bridge begins with slabs A1 to A4, which are 3, 4, 5 and 1 thick.
 import test_tabs { BrowserTab, css, wait }
-import ./tabs { heading, logbook, open_page, pick, prompt, resume, set_out, walk, wander }
+import ./page_helpers { heading, logbook, open_page, pick, prompt, resume, set_out, walk }
+import ./story_helpers { wander }
 
 with test_tabs
 

@@ -1,7 +1,8 @@
 // On the first bridge, the columns are 128 apart from x = 216, and A1 to A4 are 114 apart from
 // y = 185.
 import test_tabs { BrowserTab, css, wait }
-import ./tabs { before_the_rescue, logbook, open_page, point, press, prompt, resume, set_out, walk }
+import ./page_helpers { logbook, open_page, point, press, prompt, resume, set_out, walk }
+import ./story_helpers { before_the_rescue }
 
 with test_tabs
 

@@ -1,10 +1,10 @@
 // What counts as a click in the picture. On The Narrows, A1 is at (216, 204) and A2 at (216, 356),
 // and the Porter waits at (80, 356).
 import test_tabs { BrowserTab, css }
-import ./legs { card, march, open_the_opener, settle }
+import ./match_helpers { card, march, open_the_opener, settle }
+import ./page_helpers { logbook, open_phone, point, press, prompt, tap_at }
 import ./stage { Point, Stage }
 import ./story { Setup, Story }
-import ./tabs { logbook, open_phone, point, press, prompt, tap_at }
 
 with test_tabs
 

@@ -2,9 +2,9 @@
 import random
 import test_tabs { BrowserTab, becomes_true, css, wait }
 import ./bridge { BridgeNumber }
+import ./page_helpers { heading, logbook, open_page, pick, prompt, resume, set_out, walk }
 import ./rival { Skill }
 import ./story { Setup, Story }
-import ./tabs { heading, logbook, open_page, pick, prompt, resume, set_out, walk }
 import ./walkers { Side }
 import ./words
 

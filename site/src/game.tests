@@ -1,4 +1,4 @@
-import ./sketch { first_slabs, ice_of, played }
+import ./ice_helpers { first_slabs, ice_of, played }
 
 test "a slab melts when it's left, and not when it's entered" {
   ice = ice_of([9, 9], [[0, 2, 3, 1]])

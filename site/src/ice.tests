@@ -1,4 +1,4 @@
-import ./sketch { first_slabs, ice_of }
+import ./ice_helpers { first_slabs, ice_of }
 
 fn causeway(slabs: [Thickness]) -> Ice { ice_of(slabs, [[0, 2, 3, 4, 5, 1]]) }
 

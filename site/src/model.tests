@@ -3,9 +3,9 @@ import random { Rng }
 import ./bridge { BridgeNumber, Span, build }
 import ./game { Game, Status, Step }
 import ./ice { Ice, Thickness }
+import ./ice_helpers { ice_of }
 import ./outcome { outcome_of }
 import ./outlook { safest_route }
-import ./sketch { ice_of }
 import ./walkers { Side, Walker }
 import ./web { Place }
 

@@ -1,6 +1,6 @@
 import ./game { Step }
+import ./ice_helpers { ice_of, played }
 import ./outcome { outcome_of }
-import ./sketch { ice_of, played }
 
 fn is_near(a: Point, b: Point) -> Bool { (a.x - b.x).hypot(a.y - b.y) < 0.001 }
 

@@ -1,10 +1,11 @@
 // Letting the page go first, as it's done on the page.
 import test_tabs { BrowserTab, css, wait }
-import ./legs {
+import ./match_helpers {
   card, expect_record, march, open_the_opener, play_the_tie, set_out_for, settle, standing,
   tie_the_match, turn_round, win_the_first_leg,
 }
-import ./tabs { first_save, heading, logbook, number_field, open_page }
+import ./page_helpers { heading, logbook, number_field, open_page }
+import ./story_helpers { first_save }
 
 with test_tabs
 

@@ -1,6 +1,6 @@
 import random
 import ./bridge { BridgeNumber, Span, build }
-import ./sketch { ice_of }
+import ./ice_helpers { ice_of }
 
 test "the safest route takes the thicker ice, and none that's too thin" {
   game = Game(ice_of([2, 7, 2], [[0, 2, 4, 1], [0, 3, 4]]))

@@ -1,16 +1,16 @@
 // What a phone shows without scrolling.
-import json
 import test_tabs { BoundingBox, BrowserTab, css }
 import ./bridge { Span }
-import ./legs {
+import ./match_helpers {
   card, expect_record, lead_on_the_sound, set_out_for, settle, standing, win_on_the_sound,
+}
+import ./page_helpers {
+  logbook, number_field, open_page, open_phone, open_touch_screen, prompt, tap_at,
 }
 import ./rival
 import ./stage { Stage, slant }
 import ./story { Setup, Story }
-import ./tabs {
-  logbook, number_field, open_page, open_phone, open_touch_screen, prompt, save_of, tap_at, wander,
-}
+import ./story_helpers { practice_match_save, save_of, wander }
 
 with test_tabs
 
@@ -45,25 +45,15 @@ fn expect_in_view(tab: BrowserTab, span: Span, width: Int, height: Int) {
   expect canvas.width / Stage(span, true).width() >= 0.65
 }
 
-// A practice match, which has the longest line.
-fn match_save(first_leg: Story, return_leg: Story? = none, receipt: Str = "practice") -> Text {
-  rest = json.fill(
-    `{"return_steps": ?, "is_practice": true, "receipt": ?}`,
-    return_leg.map(leg => leg.steps()),
-    receipt,
-  )
-  "{save_of(first_leg).strip_suffix("}") else panic("it isn't an object")},\"two_legs\":{rest}}"
-}
-
 fn finished_match_save(receipt: Str) -> Text {
   first_leg = wander(:sound, 2, 546)
   var return_leg = Story(first_leg.setup, opener: :east)
   while rival.choose(return_leg.game(), :gentle) is some(step) { expect return_leg.play(step) }
-  match_save(first_leg, return_leg: return_leg, receipt: receipt)
+  practice_match_save(first_leg, return_leg: return_leg, receipt: receipt)
 }
 
 // Besides starts and ends, these have the longest rows of buttons that there are: six slabs, or a
-// bank and four slabs, each with "Finish for me".
+// bank and four slabs, each with "Finish for me". A practice match has the longest line.
 test "all that play needs is in view, nothing covers the ice, and a preview moves nothing" {
   set_time_limit(120s)
   (width, height) = each((375, 667), (390, 800))
@@ -75,7 +65,7 @@ test "all that play needs is in view, nothing covers the ice, and a preview move
     wander(:strait, 9143, 25),
     wander(:sound, 2, 546),
   )
-  tab = open_touch_screen(each(save_of(told), match_save(told)), width, height)
+  tab = open_touch_screen(each(save_of(told), practice_match_save(told)), width, height)
   tab.press("1")
   expect_in_view(tab, told.setup.span, width, height)
   fixtures = css("canvas, .choice")
@@ -99,7 +89,7 @@ test "the last card of a match is in view, whatever it says of the record" {
 test "no card covers ice, at any size" {
   set_time_limit(120s)
   ended = wander(:sound, 2, 546)
-  save = each(save_of(ended), match_save(ended), finished_match_save("repeat"))
+  save = each(save_of(ended), practice_match_save(ended), finished_match_save("repeat"))
   tab = if each(true, false) { open_touch_screen(save, 1280, 900) } else { open_page(save: save) }
   stage = Stage(:sound, false)
   ice_begins = (stage.center(5).y - stage.radius() * slant) / stage.height()

@@ -1,9 +1,10 @@
 // Reads back the text that the page writes on its canvas, and where it goes.
 import test_tabs { BrowserTab, css, wait }
 import ./game { Step }
+import ./page_helpers { open_page, open_phone, pick, resume, walk }
 import ./pen { Lettering }
 import ./spots { spot }
-import ./tabs { before_the_rescue, open_page, open_phone, pick, resume, sharing_a2, walk }
+import ./story_helpers { before_the_rescue, sharing_a2 }
 
 with test_tabs, Lettering = UnseenLettering {}
 

@@ -1,6 +1,7 @@
 // The keys, the pointer and a hint can each ask for a preview, and there's room for only one.
 import test_tabs { BrowserTab, css }
-import ./tabs { before_the_rescue, open_page, point, prompt, resume }
+import ./page_helpers { open_page, point, prompt, resume }
+import ./story_helpers { before_the_rescue }
 
 with test_tabs
 

@@ -1,10 +1,10 @@
 import test_tabs { BrowserTab, becomes_true, css, wait }
 import ./bridge { Span }
-import ./legs {
+import ./match_helpers {
   card, expect_record, lead_on_the_sound, lose_the_match, march, open_the_opener, play_the_tie,
   set_out_for, settle, tie_the_match, turn_round, win_on_the_sound, win_the_first_leg,
 }
-import ./tabs { logbook, open_page, pick }
+import ./page_helpers { logbook, open_page, pick }
 
 const one_tie = "0 won, 1 tied, 0 lost"
 const one_loss = "0 won, 0 tied, 1 lost"

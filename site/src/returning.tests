@@ -1,11 +1,11 @@
 // Coming back to the game in a tab. test/back-and-forward.mjs does so from another site too.
 import json
 import test_tabs { BrowserTab, css, wait }
-import ./legs {
+import ./match_helpers {
   card, expect_record, march, open_the_opener, set_out_for, settle, standing, tie_the_match,
   turn_round,
 }
-import ./tabs { logbook, number_field, open_page }
+import ./page_helpers { logbook, number_field, open_page }
 
 with test_tabs
 

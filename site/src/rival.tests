@@ -1,7 +1,7 @@
 import random
 import ./bridge { BridgeNumber, Span, build }
+import ./ice_helpers { ice_of, played }
 import ./outcome { outcome_of }
-import ./sketch { ice_of, played }
 
 fn match_up(span: Span, number: BridgeNumber, west: Skill, east: Skill) -> Game {
   var game = Game(build(span, number))

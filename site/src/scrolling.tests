@@ -1,9 +1,10 @@
 // Moving the mouse never scrolls the page.
 import test_tabs { BrowserTab, css }
 import ./game { Game }
-import ./legs { open_the_opener }
+import ./match_helpers { open_the_opener }
+import ./page_helpers { logbook, prompt, resume }
 import ./stage { Point, Stage }
-import ./tabs { logbook, prompt, resume, wander }
+import ./story_helpers { wander }
 
 with test_tabs
 

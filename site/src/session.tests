@@ -1,8 +1,9 @@
 import random { Rng }
 import test_tabs { BrowserTab, becomes_true, css, wait }
 import ./bridge { Span }
+import ./page_helpers { heading, logbook, number_field, open_page, pick, set_out, walk }
 import ./story { Story }
-import ./tabs { first_save, heading, logbook, number_field, open_page, pick, set_out, walk }
+import ./story_helpers { first_save }
 
 with test_tabs
 

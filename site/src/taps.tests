@@ -2,10 +2,10 @@
 import test_tabs { BrowserTab, css, wait }
 import ./game { Game, Step }
 import ./outcome { outcome_of }
+import ./page_helpers { logbook, open_phone, point, press, prompt, set_out, tap_at }
 import ./spots { spot }
 import ./stage { Stage }
 import ./story { Setup, Story, replay }
-import ./tabs { logbook, open_phone, point, press, prompt, set_out, tap_at }
 import ./walkers { Side }
 import ./web { east_bank }
 import ./words

@@ -1,5 +1,5 @@
+import ./ice_helpers { ice_of, played }
 import ./outcome { outcome_of }
-import ./sketch { ice_of, played }
 
 // In the Narrows, places 2 to 6 are called A1, A2, A3, B1 and B2.
 fn told(game: Game, walker: Walker, to: Place) -> Text? {

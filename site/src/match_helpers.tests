@@ -1,6 +1,6 @@
 // Helpers for the page tests of matches.
 import test_tabs { BrowserTab, becomes_true, css }
-import ./tabs { heading, number_field, open_page, pick }
+import ./page_helpers { heading, number_field, open_page, pick }
 
 pub fn set_out_for(tab: BrowserTab, kind: Str, span: Str, number: Int, skill: Str) {
   tab.click("New crossing")

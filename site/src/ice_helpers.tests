@@ -1,4 +1,4 @@
-// Small bridges that tests lay out by hand.
+// Helpers that lay out small bridges by hand, for the tests of the rules.
 import ./game { Game, Step }
 import ./ice { Ice, Thickness }
 import ./walkers { Walker }

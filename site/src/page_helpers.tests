@@ -1,11 +1,8 @@
-// Helpers for the page tests.
-import json { Json }
-import random
+// Helpers that open the page, play on it and read it back.
 import test_tabs { BrowserTab, css, open_blank_tab, wait }
-import ./bridge { BridgeNumber, Span }
-import ./game { Step }
 import ./stage { Point, Stage }
-import ./story { Setup, Story, replay }
+import ./story { Story }
+import ./story_helpers { save_of }
 
 // Few frames are drawn, so that whole games are quick.
 pub fn open_page(width: Int = 1280, save: Str? = none) -> BrowserTab {
@@ -27,43 +24,9 @@ pub fn set_out(tab: BrowserTab, span: Str, number: Int, skill: Str = "gentle") {
   tab.click("Set out")
 }
 
-data Save is Json { setup: Setup, steps: List<Step> }
-
-// The page's first version wrote this, at the end of a game.
-pub const first_save: [u8] = embed "golden/first-save.json"
-
-// That game with three steps to go. The person's Scout is on C2, which alone holds D2 to the
-// bridge, and the page's Scout is stranded on D2.
-pub fn before_the_rescue() -> Story {
-  save = json.try_decode<Save>(first_save.utf8_lossy()) else panic("the save can't be read")
-  replay(save.setup, save.steps[..29])
-}
-
-// The person's Porter and Hauler are on A2, and the page's are on G1 and G3.
-pub fn sharing_a2() -> Story {
-  replay(Setup { number: 95 }, [
-    Step { walker: :west_porter, to: 3 }, Step { walker: :east_hauler, to: 25 },
-    Step { walker: :west_hauler, to: 3 }, Step { walker: :east_porter, to: 23 },
-  ])
-}
-
-// A game in which both sides step at random, `count` times or until it's over.
-pub fn wander(span: Span, number: BridgeNumber, count: Int) -> Story {
-  var told = Story(Setup { span, number, skill: :ruthless }), rng = random.new(number)
-  while told.outcomes.size < count and rng.choice(told.game().steps()) is some(step) {
-    expect told.play(step)
-  }
-
-  told
-}
-
 // Opens the page partway through a game.
 pub fn resume(story: Story, width: Int = 1280) -> BrowserTab {
   open_page(width: width, save: save_of(story))
-}
-
-pub fn save_of(story: Story) -> Text {
-  json.encode(Save { setup: story.setup, steps: story.steps() })
 }
 
 pub fn open_phone(story: Story, width: Int = 375, height: Int = 667) -> BrowserTab {
