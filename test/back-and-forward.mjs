@@ -4,13 +4,13 @@
 import assert from "node:assert/strict"
 import { test } from "node:test"
 import { withChromium } from "./support/chromium.mjs"
-import { march, setOut, settle, theMatch } from "./support/play.mjs"
+import { march, setOut, settle, narrowsMatch } from "./support/play.mjs"
 
 test("Back keeps the steps and the hint that came after a visit to another site", () =>
   withChromium(async open => {
     const tab = await open()
     await tab.visit(tab.game)
-    await setOut(tab, theMatch)
+    await setOut(tab, narrowsMatch)
     await march(tab, "Hauler", ["A1"])
     await tab.run(() => window.isFirstVisit = true)
     await tab.visit(tab.otherSite)
@@ -27,7 +27,7 @@ test("Back keeps the steps and the hint that came after a visit to another site"
     }
   }))
 
-const theSound = { water: "sound", rival: "gentle", kind: "one_crossing", number: 155 }
+const soundCrossing = { water: "sound", rival: "gentle", kind: "one_crossing", number: 155 }
 
 function game(tab) { return tab.texts(".setup, .standing, .ending, .record li, .logbook li") }
 
@@ -46,10 +46,10 @@ const changes = [
   step,
   tab => tab.click("Hint"),
   tab => tab.click("Undo"),
-  (tab, draw) => setOut(tab, { ...theMatch, pageGoesFirst: draw([true, false]) }),
+  (tab, draw) => setOut(tab, { ...narrowsMatch, pageGoesFirst: draw([true, false]) }),
 ]
 
-async function goRound(tab, draw) {
+async function returnByAddress(tab, draw) {
   await tab.visit(draw([tab.otherPage, tab.otherSite, tab.otherSite]))
   await tab.visit(tab.game)
 }
@@ -63,18 +63,24 @@ async function goThroughHistory(tab, draw) {
   for (let i = 0; i < Math.abs(distance); i++) await tab.go(Math.sign(distance))
 }
 
-const returns = [goRound, goThroughHistory, goThroughHistory, goThroughHistory, tab => tab.reload()]
+const returns = [
+  returnByAddress,
+  goThroughHistory,
+  goThroughHistory,
+  goThroughHistory,
+  tab => tab.reload(),
+]
 
 test("however a tab comes back, it shows the game that it last showed", { concurrency: true }, t =>
   Promise.all([1, 2].map(seed => t.test(`seed ${seed}`, () => withChromium(async open => {
     const [tab, other, draw] = [await open(), await open(), drawing(seed)]
     await other.visit(other.game)
     await tab.visit(tab.game)
-    await goRound(tab, draw)
+    await returnByAddress(tab, draw)
     for (let round = 0; round < 16; round++) {
       await draw(changes)(tab, draw)
       const shown = await game(tab)
-      if (draw([true, false])) await setOut(other, theSound)
+      if (draw([true, false])) await setOut(other, soundCrossing)
       await draw(returns)(tab, draw)
       assert.deepEqual(await game(tab), shown, `round ${round}`)
     }
@@ -85,14 +91,14 @@ test("a tab and its duplicate each come back to their own game", () =>
   withChromium(async open => {
     const tab = await open()
     await tab.visit(tab.game)
-    await setOut(tab, theMatch)
+    await setOut(tab, narrowsMatch)
     await tab.visit(tab.otherSite)
     await tab.visit(tab.game)
     await tab.go(-2)
     const duplicate = await tab.duplicate()
     assert.deepEqual(await game(duplicate), await game(tab))
     await march(tab, "Hauler", ["A1"])
-    await setOut(duplicate, theSound)
+    await setOut(duplicate, soundCrossing)
     for (const either of [tab, duplicate]) {
       const shown = await game(either)
       await either.visit(either.otherSite)
@@ -113,7 +119,7 @@ test("where the browser allows no storage, Back keeps the game that was left", (
       }`,
     })
     await tab.visit(tab.game)
-    await setOut(tab, theMatch)
+    await setOut(tab, narrowsMatch)
     await march(tab, "Hauler", ["A1"])
     const shown = await game(tab)
     await tab.visit(tab.otherSite)

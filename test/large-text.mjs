@@ -3,7 +3,7 @@
 import assert from "node:assert/strict"
 import { test } from "node:test"
 import { withChromium } from "./support/chromium.mjs"
-import { march, setOut, settle, theMatch } from "./support/play.mjs"
+import { march, setOut, settle, narrowsMatch } from "./support/play.mjs"
 
 // Runs in the page, and lists what's wrong with it.
 function faults(size) {
@@ -35,7 +35,7 @@ test("at sizes 20 and 24, the status line has room and nothing scrolls sideways"
   withChromium(async open => {
     const tab = await open()
     await tab.visit(tab.game)
-    await setOut(tab, theMatch)
+    await setOut(tab, narrowsMatch)
     await expectRoom(tab, [20, 24], [375, 961, 1024, 1366, 1920])
   }))
 
@@ -44,7 +44,7 @@ test("every screen has room at sizes from 16 to 24, in windows from 375 to 1920 
     const tab = await open()
     const sweep = () => expectRoom(tab, [16, 18, 21, 24], [375, 480, 701, 800, 961, 1100, 1366, 1920])
     await tab.visit(tab.game)
-    await setOut(tab, theMatch)
+    await setOut(tab, narrowsMatch)
     await tab.click("Hint")
     await tab.click("Keys")
     await march(tab, "Hauler", ["A1"])

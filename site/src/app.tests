@@ -1,6 +1,8 @@
 // The first bridge begins with slabs A1 to A4, which are 3, 4, 5 and 1 thick.
 import test_tabs { BrowserTab, css, wait }
-import ./page_helpers { heading, logbook, open_page, pick, prompt, resume, set_out, walk }
+import ./page_helpers {
+  Form, heading, logbook, open_game, open_page, pick, prompt, resume, set_out, walk,
+}
 import ./story_helpers { wander }
 
 with test_tabs
@@ -14,8 +16,7 @@ test "each walker is offered just the slabs that bear it" {
 }
 
 test "the steps go from the west bank through the slabs by name, and so does the S key" {
-  tab = open_page()
-  set_out(tab, "strait", 95)
+  tab = open_game(Form { span: :strait, number: 95 })
   for title in ["Porter", "Hauler"] {
     pick(tab, title)
     walk(tab, "A2")
@@ -35,8 +36,7 @@ test "slabs are in order of letter and then number" {
 
 test "the east bank comes last" {
   set_time_limit(120s)
-  tab = open_page()
-  set_out(tab, "sound", 1804)
+  tab = open_game(Form { span: :sound, number: 1804 })
   pick(tab, "Scout")
   for place in ["A1", "B2", "C1", "D1", "E1"] { walk(tab, place) }
   expect tab.texts(css(".choice")) == ["To D1", "To D2", "To the east bank"]
@@ -89,7 +89,7 @@ test "after a hint, Enter doesn't take the step that was looked at before it" {
 // Both Haulers and both Porters cross, and then the person's Scout takes the ice that the page's
 // Scout needed.
 fn strand_the_scout(tab: BrowserTab) {
-  set_out(tab, "narrows", 158)
+  set_out(tab, Form { span: :narrows, number: 158 })
   for place in ["A2", "B2", "C3", "D2", "E3", "the east bank"] { walk(tab, place) }
   for place in ["A1", "B1", "C1", "D1", "E1", "the east bank"] { walk(tab, place) }
   for place in ["A1", "B1", "C2"] { walk(tab, place) }

@@ -1,7 +1,7 @@
 // On the first bridge, the columns are 128 apart from x = 216, and A1 to A4 are 114 apart from
 // y = 185.
 import test_tabs { BrowserTab, css, wait }
-import ./page_helpers { logbook, open_page, point, press, prompt, resume, set_out, walk }
+import ./page_helpers { Form, logbook, open_game, open_page, point, press, prompt, resume, walk }
 import ./story_helpers { before_the_rescue }
 
 with test_tabs
@@ -110,8 +110,7 @@ fn difference(a: [Bool], b: [Bool]) -> Int {
 // picture.tests reads what the text says. These two see that it shows, whatever the font.
 test "6, 7 and 8 can be told apart, by their layers and by their numerals" {
   set_time_limit(120s)
-  tab = open_page()
-  set_out(tab, "narrows", 1751)
+  tab = open_game(Form { span: :narrows, number: 1751 })
   tab.hover(css("h1"))
   wait(1s)
   thick_slabs = [(600.0, 356.0), (408.0, 280.0), (984.0, 204.0)]  // These are C2, B1 and E1.

@@ -1,8 +1,8 @@
 // What counts as a click in the picture. On The Narrows, A1 is at (216, 204) and A2 at (216, 356),
 // and the Porter waits at (80, 356).
 import test_tabs { BrowserTab, css }
-import ./match_helpers { card, march, open_the_opener, settle }
-import ./page_helpers { logbook, open_phone, point, press, prompt, tap_at }
+import ./match_helpers { card, march, narrows_match, settle }
+import ./page_helpers { logbook, open_game, open_phone, point, press, prompt, tap_at }
 import ./stage { Point, Stage }
 import ./story { Setup, Story }
 
@@ -23,7 +23,7 @@ fn drag(tab: BrowserTab, from: Point, to: Point) {
 fn picked(tab: BrowserTab) -> List<Text> { tab.texts(css(".walker[aria-pressed=true] b")) }
 
 test "a drag to a slab takes no step, and a click that wobbles does" {
-  tab = open_the_opener()
+  tab = open_game(narrows_match)
   for from in [porter, a1, sky] {
     drag(tab, from, a2)
     expect logbook(tab).is_empty() and picked(tab) == ["Hauler"]
@@ -47,7 +47,7 @@ test "a press from any one thing to another does nothing, and within one it's a 
   (west_snow, east_snow) = (Point(40.0, 560.0), Point(1150.0, 560.0))
   things = [scout, porter, a1, a2, b2, west_snow, east_snow, sea]
   from = each(things)
-  tab = open_the_opener()
+  tab = open_game(narrows_match)
   before = state(tab)
   beyond_the_picture = [Point(-8.0, 560.0), Point(40.0, 640.0), Point(1208.0, 560.0)]
   for to in things.filter(other => other != from) + beyond_the_picture {
@@ -83,7 +83,7 @@ fn expect_no_place(tab: BrowserTab, at: Point) {
 
 test "the sky and the mountains above the west bank are no place, and its snow is" {
   set_time_limit(120s)
-  tab = open_the_opener()
+  tab = open_game(narrows_match)
   march(tab, "Hauler", ["A1"])
   for at in [Point(20.0, 20.0), Point(20.0, 120.0), Point(1180.0, 20.0)] {
     expect_no_place(tab, at)
@@ -97,7 +97,7 @@ test "the sky and the mountains above the west bank are no place, and its snow i
 
 test "the sky above the east bank is no place, and its snow is" {
   set_time_limit(120s)
-  tab = open_the_opener()
+  tab = open_game(narrows_match)
   march(tab, "Hauler", ["A1"])
   march(tab, "Porter", ["A2", "B2", "C2", "D1", "E2"])
   expect_no_place(tab, Point(1180.0, 20.0))

@@ -2,7 +2,7 @@
 import random
 import test_tabs { BrowserTab, becomes_true, css, wait }
 import ./bridge { BridgeNumber }
-import ./page_helpers { heading, logbook, open_page, pick, prompt, resume, set_out, walk }
+import ./page_helpers { Form, heading, logbook, open_game, pick, prompt, resume, walk }
 import ./rival { Skill }
 import ./story { Setup, Story }
 import ./walkers { Side }
@@ -20,8 +20,7 @@ fn walk_along(tab: BrowserTab, title: Str, places: [Str]) {
 
 test "finishing stops when a boat gives the page's Scout a route" {
   set_time_limit(120s)
-  tab = open_page()
-  set_out(tab, "sound", 1804)
+  tab = open_game(Form { span: :sound, number: 1804 })
   walk_along(tab, "Hauler", ["A1", "B2", "C1", "D1", "E1", "the east bank"])
   walk_along(tab, "Scout", ["A3", "B3", "C3"])
   tab.click("Finish for me")
@@ -44,8 +43,7 @@ test "finishing stops when a boat gives the page's Scout a route" {
 
 test "finishing goes on past a boat that leaves the page's Hauler stranded" {
   set_time_limit(120s)
-  tab = open_page()
-  set_out(tab, "narrows", 1752)
+  tab = open_game(Form { span: :narrows, number: 1752 })
   walk_along(tab, "Hauler", ["A1", "A2", "B2", "C3"])
   earlier = logbook(tab).size
   tab.click("Finish for me")

@@ -1,22 +1,10 @@
-// Helpers for the page tests of matches.
+// Helpers that play two matches whose steps are known, and read back how a match stands.
 import test_tabs { BrowserTab, becomes_true, css }
-import ./page_helpers { heading, number_field, open_page, pick }
+import ./page_helpers { Form, heading, pick }
 
-pub fn set_out_for(tab: BrowserTab, kind: Str, span: Str, number: Int, skill: Str) {
-  tab.click("New crossing")
-  tab.type("Water", span)
-  tab.type("Rival", skill)
-  tab.type("Play", kind)
-  tab.type(number_field, "{number}")
-  tab.click("Set out")
-}
-
-// "The opener" is a match on The Narrows, No. 45, against Wily.
-pub fn open_the_opener() -> BrowserTab {
-  tab = open_page()
-  set_out_for(tab, "two_legs", "narrows", 45, "wily")
-  tab
-}
+// Games on this bridge are short, so most tests play it.
+pub const narrows_crossing = Form { span: :narrows, number: 45, skill: :wily }
+pub const narrows_match = Form { ..narrows_crossing, kind: :two_legs }
 
 // Waits until there's something for the person to do.
 pub fn settle(tab: BrowserTab) {
@@ -37,7 +25,7 @@ pub fn win_the_first_leg(tab: BrowserTab) {
   march(tab, "Porter", ["A2", "B2", "C2", "D1", "E2", "the east bank"])
 }
 
-pub fn turn_round(tab: BrowserTab) {
+pub fn start_return_leg(tab: BrowserTab) {
   tab.click("Play the return leg")
   settle(tab)
 }
@@ -54,11 +42,14 @@ pub fn lose_the_match(tab: BrowserTab) {
 
 pub fn play_the_tie(tab: BrowserTab) {
   win_the_first_leg(tab)
-  turn_round(tab)
+  start_return_leg(tab)
   tie_the_match(tab)
 }
 
-// This is on The Sound, No. 155, against Gentle. `go` walks one walker, as `march` does.
+pub const sound_crossing = Form { span: :sound, number: 155 }
+pub const sound_match = Form { ..sound_crossing, kind: :two_legs }
+
+// `go` walks one walker, as `march` does.
 pub fn lead_on_the_sound(go: fn(Str, [Str])) {
   go("Hauler", ["A2", "B3", "C2"])
   go("Porter", ["A3"])

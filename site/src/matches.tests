@@ -1,10 +1,10 @@
 // Matches, as they're played on the page.
 import test_tabs { css, wait }
 import ./match_helpers {
-  card, expect_record, march, open_the_opener, play_the_tie, set_out_for, settle, standing,
-  tie_the_match, turn_round, win_the_first_leg,
+  card, expect_record, march, narrows_crossing, narrows_match, play_the_tie, settle, standing,
+  start_return_leg, tie_the_match, win_the_first_leg,
 }
-import ./page_helpers { heading, logbook, open_page, prompt }
+import ./page_helpers { heading, logbook, open_game, open_page, prompt, set_out }
 import ./story_helpers { first_save }
 
 with test_tabs
@@ -15,7 +15,7 @@ fn tie(receipt: Str) -> List<Text> {
 
 test "a match waits between its legs, begins again on the same ice, and ends for good" {
   set_time_limit(120s)
-  tab = open_the_opener()
+  tab = open_game(narrows_match)
   fresh_ice = tab.attribute(css("canvas"), "aria-label")
   expect standing(tab) == "Leg 1 of 2 · You 0, the page 0"
   win_the_first_leg(tab)
@@ -56,7 +56,7 @@ test "a match waits between its legs, begins again on the same ice, and ends for
 
 test "the page opens the return leg just once, whenever the reload comes" {
   set_time_limit(120s)
-  tab = open_the_opener()
+  tab = open_game(narrows_match)
   win_the_first_leg(tab)
   tab.click("Play the return leg")
   wait(each(0s, 300ms))
@@ -67,9 +67,9 @@ test "the page opens the return leg just once, whenever the reload comes" {
 
 test "Undo in the return leg stops at the page's opening step, and makes the match practice" {
   set_time_limit(120s)
-  tab = open_the_opener()
+  tab = open_game(narrows_match)
   win_the_first_leg(tab)
-  turn_round(tab)
+  start_return_leg(tab)
   march(tab, "Hauler", ["A1"])
   tab.click("Undo")
   tab.press("u")
@@ -91,7 +91,7 @@ test "Undo in the return leg stops at the page's opening step, and makes the mat
 
 test "a hint, or Undo at the first leg's card, makes both legs practice" {
   set_time_limit(120s)
-  tab = open_the_opener()
+  tab = open_game(narrows_match)
   if each(true, false) {
     tab.click("Hint")
     tab.reload()
@@ -108,7 +108,7 @@ test "a hint, or Undo at the first leg's card, makes both legs practice" {
   }
 
   expect standing(tab) == "Leg 1 of 2 · You 2, the page 0 · Practice"
-  turn_round(tab)
+  start_return_leg(tab)
   expect standing(tab) == "Leg 2 of 2 · You 2, the page 0 · Practice"
   tie_the_match(tab)
   expect card(tab) == tie("Practice, so it isn't in your record.")
@@ -117,7 +117,7 @@ test "a hint, or Undo at the first leg's card, makes both legs practice" {
 
 test "the keys play a return leg, where previews and keys that do nothing aren't help" {
   set_time_limit(120s)
-  tab = open_the_opener()
+  tab = open_game(narrows_match)
   tab.press("u")
   win_the_first_leg(tab)
   tab.press("h")
@@ -151,7 +151,7 @@ test "one crossing has no match line and can still be undone, and so it is with 
   is_old = each(true, false)
   tab = open_page(save: if is_old { first_save.utf8() } else { none })
   if not is_old {
-    set_out_for(tab, "one_crossing", "narrows", 45, "wily")
+    set_out(tab, narrows_crossing)
     win_the_first_leg(tab)
   }
 

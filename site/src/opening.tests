@@ -1,36 +1,23 @@
 // Letting the page go first, as it's done on the page.
 import test_tabs { BrowserTab, css, wait }
 import ./match_helpers {
-  card, expect_record, march, open_the_opener, play_the_tie, set_out_for, settle, standing,
-  tie_the_match, turn_round, win_the_first_leg,
+  card, expect_record, march, narrows_crossing, narrows_match, play_the_tie, settle, standing,
+  start_return_leg, tie_the_match, win_the_first_leg,
 }
-import ./page_helpers { heading, logbook, number_field, open_page }
+import ./page_helpers {
+  Form, fill_in, heading, logbook, open_game, open_page, page_first_box, set_out,
+}
+import ./rival { Skill }
 import ./story_helpers { first_save }
 
 with test_tabs
 
-const box = "The page goes first"
 const opening = "The page's Hauler steps to E3."
 
-// This stops short of "Set out".
-fn fill_in(tab: BrowserTab, kind: Str = "one_crossing", number: Int = 45, skill: Str = "wily") {
-  tab.click("New crossing")
-  tab.type("Water", "narrows")
-  tab.type("Rival", skill)
-  tab.type("Play", kind)
-  tab.type(number_field, "{number}")
-}
+// On a fresh page, toggling the box ticks it.
+const page_first = Form { ..narrows_crossing, toggles_box: true }
 
-// "The drill" is one crossing of The Narrows, No. 45, against Wily, with the box ticked.
-fn open_the_drill(kind: Str = "one_crossing") -> BrowserTab {
-  tab = open_page()
-  fill_in(tab, kind: kind)
-  tab.click(box)
-  tab.click("Set out")
-  tab
-}
-
-fn lose_the_drill(tab: BrowserTab) {
+fn lose_the_crossing(tab: BrowserTab) {
   settle(tab)
   march(tab, "Hauler", ["A1"])
   march(tab, "Porter", ["A2", "B2"])
@@ -38,7 +25,7 @@ fn lose_the_drill(tab: BrowserTab) {
 
 fn opens_ticked(tab: BrowserTab) -> Bool {
   tab.click("New crossing")
-  is_ticked = tab.is_checked(box)
+  is_ticked = tab.is_checked(page_first_box)
   tab.click("Cancel")
   is_ticked
 }
@@ -56,12 +43,12 @@ fn expect_to_go_first(tab: BrowserTab) {
   expect logbook(tab).is_empty() and heading(tab) == "Your move"
 }
 
-test "the page opens the drill and wins it, and Undo goes back as far as its opening step" {
+test "the page opens a crossing and wins it, and Undo goes back as far as its opening step" {
   set_time_limit(120s)
-  tab = open_the_drill()
+  tab = open_game(page_first)
   expect heading(tab) == "The page's move" and tab.is_disabled("Undo")
   expect_just_the_opening(tab)
-  lose_the_drill(tab)
+  lose_the_crossing(tab)
   expect logbook(tab).size == 10 and card(tab) == ["The page wins, 2 to 0"]
   expect_record(tab)
 
@@ -78,11 +65,8 @@ test "the page opens the drill and wins it, and Undo goes back as far as its ope
 // The three rivals each begin this bridge in their own way.
 test "the page opens at its rival's skill" {
   set_time_limit(120s)
-  (skill, slab) = each(("gentle", "E3"), ("wily", "E2"), ("ruthless", "E1"))
-  tab = open_page()
-  fill_in(tab, number: 2, skill: skill)
-  tab.click(box)
-  tab.click("Set out")
+  (skill, slab) = each((Skill.gentle, "E3"), (Skill.wily, "E2"), (Skill.ruthless, "E1"))
+  tab = open_game(Form { ..page_first, number: 2, skill })
   settle(tab)
   expect logbook(tab).size == 1
     and logbook(tab)[0].starts_with("The page's Hauler steps to {slab}.")
@@ -90,7 +74,7 @@ test "the page opens at its rival's skill" {
 
 test "the page opens just once, whenever a reload or the U key comes" {
   set_time_limit(120s)
-  tab = open_the_drill()
+  tab = open_game(page_first)
   (delay, entries, turn) =
     each((0s, 0, "The page's move"), (300ms, 1, "The page's move"), (3s, 1, "Your move"))
   wait(delay)
@@ -101,7 +85,7 @@ test "the page opens just once, whenever a reload or the U key comes" {
 
 test "a reload and a new tab keep the steps and the choice" {
   set_time_limit(120s)
-  tab = open_the_drill()
+  tab = open_game(page_first)
   settle(tab)
   march(tab, "Hauler", ["A1"])
   entries = logbook(tab)
@@ -112,11 +96,9 @@ test "a reload and a new tab keep the steps and the choice" {
 
 test "two tabs that are both owed the opening step each take it once, and keep their own choice" {
   set_time_limit(120s)
-  (first, second) = (open_the_drill(), open_page())
+  (first, second) = (open_game(page_first), open_page())
   for tab in [first, second] { expect_just_the_opening(tab) }
-  fill_in(second)
-  second.click(box)
-  second.click("Set out")
+  set_out(second, Form { ..narrows_crossing, toggles_box: true })
   for tab in [first, second] { tab.reload() }
   expect_just_the_opening(first)
   expect_to_go_first(second)
@@ -125,11 +107,11 @@ test "two tabs that are both owed the opening step each take it once, and keep t
 
 test "both of the card's buttons keep the choice" {
   set_time_limit(120s)
-  tab = open_the_drill()
-  lose_the_drill(tab)
+  tab = open_game(page_first)
+  lose_the_crossing(tab)
   tab.click("Try this bridge again")
   expect_just_the_opening(tab)
-  lose_the_drill(tab)
+  lose_the_crossing(tab)
   tab.click("Another bridge")
   settle(tab)
   expect not tab.has_text(css(".setup"), "No. 45 ") and opens_ticked(tab)
@@ -138,17 +120,15 @@ test "both of the card's buttons keep the choice" {
 
 test "Cancel keeps the choice, and setting out unticked gives the first step back" {
   set_time_limit(120s)
-  tab = open_the_drill()
-  lose_the_drill(tab)
+  tab = open_game(page_first)
+  lose_the_crossing(tab)
   tab.click("New crossing")
-  tab.click(box)
-  expect not tab.is_checked(box)
+  tab.click(page_first_box)
+  expect not tab.is_checked(page_first_box)
   tab.click("Cancel")
   expect opens_ticked(tab) and card(tab) == ["The page wins, 2 to 0"]
 
-  fill_in(tab)
-  tab.click(box)
-  tab.click("Set out")
+  set_out(tab, Form { ..narrows_crossing, toggles_box: true })
   expect_to_go_first(tab)
   win_the_first_leg(tab)
   expect card(tab) == ["You win, 2 to 0"]
@@ -158,17 +138,17 @@ test "Cancel keeps the choice, and setting out unticked gives the first step bac
 
 test "setting out again while the page is opening starts over, with one opening step" {
   set_time_limit(120s)
-  tab = open_the_drill()
+  tab = open_game(page_first)
   wait(each(0s, 300ms))
-  set_out_for(tab, "one_crossing", "narrows", 45, "wily")
+  set_out(tab, narrows_crossing)
   expect_just_the_opening(tab)
 }
 
 test "the box is ticked by the keys" {
   tab = open_page()
-  fill_in(tab)
+  fill_in(tab, narrows_crossing)
   tab.press_in("Play", "tab")
-  expect tab.is_focused(box)
+  expect tab.is_focused(page_first_box)
   tab.press("space")
   tab.press_in("Set out", "enter")
   expect_just_the_opening(tab)
@@ -184,11 +164,11 @@ test "the box is unticked on a fresh page, and for an old save" {
 
 test "the page opens just the first leg of a match, which counts like any other" {
   set_time_limit(180s)
-  tab = open_the_drill(kind: "two_legs")
+  tab = open_game(Form { ..page_first, kind: :two_legs })
   expect_just_the_opening(tab)
   tab.press("u")
   tab.reload()
-  lose_the_drill(tab)
+  lose_the_crossing(tab)
   expect card(tab) == ["First leg: you 0, the page 2"]
   tab.click("Play the return leg")
   for _ in 0..2 {
@@ -209,9 +189,7 @@ test "the page opens just the first leg of a match, which counts like any other"
   expect_just_the_opening(tab)
 
   // The same bridge and rival don't count again the other way round.
-  fill_in(tab, kind: "two_legs")
-  tab.click(box)
-  tab.click("Set out")
+  set_out(tab, Form { ..narrows_match, toggles_box: true })
   play_the_tie(tab)
   expect card(tab)[2] == "Your record already has this bridge and rival."
   expect_record(tab, wily: "0 won, 1 tied, 0 lost")
@@ -219,9 +197,9 @@ test "the page opens just the first leg of a match, which counts like any other"
 
 test "the page's opening of a return leg doesn't tick the box" {
   set_time_limit(120s)
-  tab = open_the_opener()
+  tab = open_game(narrows_match)
   win_the_first_leg(tab)
-  turn_round(tab)
+  start_return_leg(tab)
   expect logbook(tab) == [opening] and not opens_ticked(tab)
   tie_the_match(tab)
   tab.click("Try this bridge again")
@@ -229,5 +207,5 @@ test "the page's opening of a return leg doesn't tick the box" {
 }
 
 test "How to cross mentions the box" {
-  expect open_page().has_text(css(".guide"), "unless you tick “{box}”")
+  expect open_page().has_text(css(".guide"), "unless you tick “{page_first_box}”")
 }

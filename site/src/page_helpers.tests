@@ -1,5 +1,8 @@
 // Helpers that open the page, play on it and read it back.
 import test_tabs { BrowserTab, css, open_blank_tab, wait }
+import ./bridge { Span }
+import ./contest { Kind }
+import ./rival { Skill }
 import ./stage { Point, Stage }
 import ./story { Story }
 import ./story_helpers { save_of }
@@ -14,14 +17,37 @@ pub fn open_page(width: Int = 1280, save: Str? = none) -> BrowserTab {
   tab
 }
 
-pub const number_field = css("dialog input[inputmode]")
+// What to enter in "New crossing". The tick box stays as it opens, unless it's toggled.
+pub data Form {
+  span: Span,
+  number: Int,
+  skill: Skill = :gentle,
+  kind: Kind = :one_crossing,
+  toggles_box: Bool = false,
+}
 
-pub fn set_out(tab: BrowserTab, span: Str, number: Int, skill: Str = "gentle") {
+pub const number_field = css("dialog input[inputmode]")
+pub const page_first_box = "The page goes first"
+
+// This stops short of "Set out".
+pub fn fill_in(tab: BrowserTab, form: Form) {
   tab.click("New crossing")
-  tab.type("Water", span)
-  tab.type("Rival", skill)
-  tab.type(number_field, "{number}")
+  tab.type("Water", form.span.name)
+  tab.type("Rival", form.skill.name)
+  tab.type("Play", form.kind.name)
+  tab.type(number_field, "{form.number}")
+  if form.toggles_box { tab.click(page_first_box) }
+}
+
+pub fn set_out(tab: BrowserTab, form: Form) {
+  fill_in(tab, form)
   tab.click("Set out")
+}
+
+pub fn open_game(form: Form) -> BrowserTab {
+  tab = open_page()
+  set_out(tab, form)
+  tab
 }
 
 // Opens the page partway through a game.

@@ -2,10 +2,11 @@
 import test_tabs { BoundingBox, BrowserTab, css }
 import ./bridge { Span }
 import ./match_helpers {
-  card, expect_record, lead_on_the_sound, set_out_for, settle, standing, win_on_the_sound,
+  card, expect_record, lead_on_the_sound, settle, sound_match, standing, win_on_the_sound,
 }
 import ./page_helpers {
-  logbook, number_field, open_page, open_phone, open_touch_screen, prompt, tap_at,
+  logbook, number_field, open_page, open_phone, open_touch_screen, page_first_box, prompt, set_out,
+  tap_at,
 }
 import ./rival
 import ./stage { Stage, slant }
@@ -118,7 +119,7 @@ fn tap_along(tab: BrowserTab, title: Str, places: [Str]) {
 test "a match is played by finger, with its line and both cards in view" {
   set_time_limit(180s)
   tab = open_phone(Story(Setup {}))
-  set_out_for(tab, "two_legs", "sound", 155, "gentle")
+  set_out(tab, sound_match)
 
   // A mouse that rests on a step button would preview it.
   tab.hover(css("h1"))
@@ -142,7 +143,7 @@ test "the box is ticked by finger, and the crossing that the page opens is playe
   tab = open_phone(Story(Setup {}))
   tab.tap("New crossing")
   tab.type(number_field, "0")
-  tab.tap("The page goes first")
+  tab.tap(page_first_box)
   tab.type("Water", "sound")
   tab.type(number_field, "155")
   tab.tap("Set out")
@@ -168,7 +169,7 @@ test "New crossing is in view, with room for each of its choices" {
   (frame, form) = (tab.bounding_box(css("dialog")), tab.bounding_box(css("dialog form")))
   expect frame.height - form.height >= 2.0 * (form.y - frame.y) - 1.0
   expect tab.is_visible("Enter a whole number from 1 to 9999.")
-  expect tab.bounding_box(css("dialog label", text: "The page goes first")).height >= 44.0
+  expect tab.bounding_box(css("dialog label", text: page_first_box)).height >= 44.0
 
   choices = tab.texts(css("option"))
   expect choices.size == 8

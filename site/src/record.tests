@@ -1,10 +1,10 @@
 import test_tabs { BrowserTab, becomes_true, css, wait }
 import ./bridge { Span }
 import ./match_helpers {
-  card, expect_record, lead_on_the_sound, lose_the_match, march, open_the_opener, play_the_tie,
-  set_out_for, settle, tie_the_match, turn_round, win_on_the_sound, win_the_first_leg,
+  card, expect_record, lead_on_the_sound, lose_the_match, march, narrows_match, play_the_tie,
+  settle, sound_match, start_return_leg, tie_the_match, win_on_the_sound, win_the_first_leg,
 }
-import ./page_helpers { logbook, open_page, pick }
+import ./page_helpers { logbook, open_game, open_page, pick, set_out }
 
 const one_tie = "0 won, 1 tied, 0 lost"
 const one_loss = "0 won, 0 tied, 1 lost"
@@ -22,12 +22,12 @@ test "every water, number and rival has a key of its own" {
 
 test "a match counts as its last step is taken, and the first result stands" with test_tabs {
   set_time_limit(180s)
-  tab = open_the_opener()
+  tab = open_game(narrows_match)
   march(tab, "Hauler", ["A1"])
   march(tab, "Porter", ["A2", "B2", "C2"])
   tab.click("Finish for me")
   expect becomes_true(30s, () => card(tab) == ["First leg: you 2, the page 0"])
-  turn_round(tab)
+  start_return_leg(tab)
   tab.press("u")
   march(tab, "Hauler", ["A1", "B1"])
   pick(tab, "Porter")
@@ -54,9 +54,9 @@ test "a match counts as its last step is taken, and the first result stands" wit
 }
 
 fn open_the_return_leg() -> BrowserTab {
-  tab = open_the_opener()
+  tab = open_game(narrows_match)
   win_the_first_leg(tab)
-  turn_round(tab)
+  start_return_leg(tab)
   tab
 }
 
@@ -69,9 +69,9 @@ test "two tabs share one record" with test_tabs {
   expect card(second)[2] == "Your record already has this bridge and rival."
   for tab in [first, second] { expect_record(tab, wily: one_tie) }
 
-  set_out_for(second, "two_legs", "sound", 155, "gentle")
+  set_out(second, sound_match)
   lead_on_the_sound((title, places) => march(second, title, places))
-  turn_round(second)
+  start_return_leg(second)
   win_on_the_sound((title, places) => march(second, title, places))
   for tab in [first, second] {
     expect_record(tab, gentle: "1 won, 0 tied, 0 lost", wily: one_tie)
@@ -113,7 +113,7 @@ test "a match is played out when nothing can be stored, and isn't counted" with 
   set_time_limit(180s)
   tab = open_page()
   tab.set_storage_full(true)
-  set_out_for(tab, "two_legs", "narrows", 45, "wily")
+  set_out(tab, narrows_match)
   play_the_tie(tab)
   expect card(tab)[0] == "The match is a tie, 2 all"
   expect card(tab)[2] == "Your record couldn't be saved."

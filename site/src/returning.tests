@@ -2,16 +2,16 @@
 import json
 import test_tabs { BrowserTab, css, wait }
 import ./match_helpers {
-  card, expect_record, march, open_the_opener, set_out_for, settle, standing, tie_the_match,
-  turn_round,
+  card, expect_record, march, narrows_match, settle, sound_crossing, standing, start_return_leg,
+  tie_the_match,
 }
-import ./page_helpers { logbook, number_field, open_page }
+import ./page_helpers { Form, logbook, open_game, open_page, set_out }
 
 with test_tabs
 
 fn leave(tab: BrowserTab) { tab.visit("/licenses.txt") }
 
-fn go_round(tab: BrowserTab) {
+fn return_by_address(tab: BrowserTab) {
   leave(tab)
   tab.visit("/")
 }
@@ -20,24 +20,24 @@ fn back_twice(tab: BrowserTab) {
   for _ in 0..2 { tab.back() }
 }
 
-// The match has 2 entries when the tab goes round, and 6 when this ends.
-fn play_either_side_of_going_round() -> BrowserTab {
-  tab = open_the_opener()
+// The match has 2 entries when the first visit ends, and 6 when this does.
+fn play_over_two_visits() -> BrowserTab {
+  tab = open_game(narrows_match)
   march(tab, "Hauler", ["A1"])
-  go_round(tab)
+  return_by_address(tab)
   march(tab, "Porter", ["A2", "B2"])
   tab
 }
 
 fn play_on_to_the_tie(tab: BrowserTab) {
   march(tab, "Porter", ["C2", "D1", "E2", "the east bank"])
-  turn_round(tab)
+  start_return_leg(tab)
   tie_the_match(tab)
 }
 
 test "Back keeps the later steps, and a match that had a hint stays practice" {
   set_time_limit(120s)
-  tab = play_either_side_of_going_round()
+  tab = play_over_two_visits()
   tab.click("Hint")
   back_twice(tab)
   expect logbook(tab).size == 6 and standing(tab) == "Leg 1 of 2 · You 0, the page 0 · Practice"
@@ -51,14 +51,8 @@ test "Back and Forward keep a game that was set out later, and who went first" {
   set_time_limit(120s)
   tab = open_page()
   tab.resize(375, 667)
-  go_round(tab)
-  tab.click("New crossing")
-  tab.type("Water", "narrows")
-  tab.type("Rival", "wily")
-  tab.type("Play", "two_legs")
-  tab.type(number_field, "45")
-  tab.click("The page goes first")
-  tab.click("Set out")
+  return_by_address(tab)
+  set_out(tab, Form { ..narrows_match, toggles_box: true })
   settle(tab)
   march(tab, "Hauler", ["A1"])
   back_twice(tab)
@@ -75,7 +69,7 @@ test "Back and Forward keep a game that was set out later, and who went first" {
 
 test "Back keeps a match's last card, and doesn't count it again" {
   set_time_limit(120s)
-  tab = play_either_side_of_going_round()
+  tab = play_over_two_visits()
   play_on_to_the_tie(tab)
   back_twice(tab)
   expect card(tab).first() == "The match is a tie, 2 all"
@@ -85,11 +79,10 @@ test "Back keeps a match's last card, and doesn't count it again" {
 
 test "Back doesn't bring in another tab's game, or change what a new tab opens" {
   set_time_limit(120s)
-  first = open_the_opener()
+  first = open_game(narrows_match)
   march(first, "Hauler", ["A1"])
   leave(first)
-  second = open_page()
-  set_out_for(second, "one_crossing", "sound", 155, "gentle")
+  second = open_game(sound_crossing)
   first.back()
   expect first.texts(css(".setup")) == ["The Narrows · No. 45 · Wily rival"]
   expect logbook(first).size == 2 and standing(first) == "Leg 1 of 2 · You 0, the page 0"
@@ -100,12 +93,12 @@ test "Back doesn't bring in another tab's game, or change what a new tab opens" 
 
 test "Back keeps the steps that couldn't be stored" {
   set_time_limit(120s)
-  tab = open_the_opener()
+  tab = open_game(narrows_match)
   march(tab, "Hauler", ["A1"])
   tab.set_storage_full(true)
   march(tab, "Porter", ["A2"])
   if each(true, false) {
-    go_round(tab)
+    return_by_address(tab)
     expect logbook(tab).size == 2
     tab.back()
   } else {
@@ -118,10 +111,10 @@ test "Back keeps the steps that couldn't be stored" {
 
 test "a page that was left during a step doesn't play on from there" {
   set_time_limit(120s)
-  tab = open_the_opener()
+  tab = open_game(narrows_match)
   tab.click("To A1")
   wait(each(100ms, 700ms))
-  go_round(tab)
+  return_by_address(tab)
   settle(tab)
   march(tab, "Porter", ["A2"])
   entries = logbook(tab)
@@ -133,11 +126,10 @@ test "a page that was left during a step doesn't play on from there" {
 // A browser may load the page as its address is typed, with session storage that it then discards.
 test "a reload keeps the game, though the tab's id was swapped for an earlier one" {
   set_time_limit(120s)
-  earlier = open_page()
-  set_out_for(earlier, "one_crossing", "sound", 155, "gentle")
+  earlier = open_game(sound_crossing)
   id = earlier.stored(:session, "tab")
   leave(earlier)
-  tab = open_the_opener()
+  tab = open_game(narrows_match)
   tab.store(:session, "tab", id, is_heard: false)
   march(tab, "Hauler", ["A1"])
   tab.reload()
@@ -146,7 +138,7 @@ test "a reload keeps the game, though the tab's id was swapped for an earlier on
 
 test "what's kept for a closed tab goes after a day, and the games and the record stay" {
   set_time_limit(120s)
-  tab = open_the_opener()
+  tab = open_game(narrows_match)
   march(tab, "Hauler", ["A1"])
   tab.store(:local, "record/wily/sound/1", `"won"`)
   before = tab.stored_keys(:local)

@@ -1,8 +1,8 @@
 // Moving the mouse never scrolls the page.
 import test_tabs { BrowserTab, css }
 import ./game { Game }
-import ./match_helpers { open_the_opener }
-import ./page_helpers { logbook, prompt, resume }
+import ./match_helpers { narrows_match }
+import ./page_helpers { logbook, open_game, prompt, resume }
 import ./stage { Point, Stage }
 import ./story_helpers { wander }
 
@@ -24,7 +24,7 @@ fn in_window(tab: BrowserTab, stage: Stage, at: Point) -> Point {
 }
 
 test "in a short window, pointing at a slab after S leaves the page where it is" {
-  tab = open_the_opener()
+  tab = open_game(narrows_match)
   tab.resize(1366, each(500, 600))
   tab.press("s")
   tab.scroll_by(css(".choice:focus"), 0.0, -2000.0)

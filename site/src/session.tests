@@ -1,7 +1,9 @@
 import random { Rng }
 import test_tabs { BrowserTab, becomes_true, css, wait }
 import ./bridge { Span }
-import ./page_helpers { heading, logbook, number_field, open_page, pick, set_out, walk }
+import ./page_helpers {
+  Form, heading, logbook, number_field, open_game, open_page, pick, set_out, walk,
+}
 import ./story { Story }
 import ./story_helpers { first_save }
 
@@ -23,7 +25,7 @@ test "Undo takes back a step and its reply, whenever it's pressed" {
 test "a new crossing replaces one whose step is still playing out" {
   tab = open_page()
   tab.click("To A3")
-  set_out(tab, "sound", 12, skill: "ruthless")
+  set_out(tab, Form { span: :sound, number: 12, skill: :ruthless })
   wait(3s)
   expect tab.texts(css(".setup")) == ["The Sound · No. 12 · Ruthless rival"]
   expect logbook(tab).is_empty() and heading(tab) == "Your move"
@@ -49,8 +51,7 @@ test "a bad number is explained and can't be used, and Cancel keeps the game" {
 }
 
 test "after a reload, the page takes the turn that it was owed" {
-  tab = open_page()
-  set_out(tab, "narrows", 158)
+  tab = open_game(Form { span: :narrows, number: 158 })
   tab.click("To A2")
   tab.reload()
   wait(2s)
@@ -109,9 +110,9 @@ fn act_out(act: Act, tab: BrowserTab, edit told: Story, edit rng: Rng) {
     }
     :reload => tab.reload()
     :new_crossing => {
-      told =
-        Story(Setup { span: Span.all[rng.below(3)], number: rng.between(1, 9999), skill: :wily })
-      set_out(tab, told.setup.span.name, told.setup.number, skill: "wily")
+      (span, number) = (Span.all[rng.below(3)], rng.between(1, 9999))
+      told = Story(Setup { span, number, skill: :wily })
+      set_out(tab, Form { span, number, skill: :wily })
     }
   }
 }
@@ -156,7 +157,7 @@ test "the page keeps to its story through any two acts in a row, and a reload" {
 test "a reload keeps a tab's game, though another tab has begun a new one" {
   (first, second) = (open_page(), open_page())
   walk(first, "A1")
-  set_out(second, "sound", 5)
+  set_out(second, Form { span: :sound, number: 5 })
   first.reload()
   expect first.texts(css(".setup")) == ["The Strait · No. 373 · Gentle rival"]
   expect logbook(first).size == 2

@@ -2,7 +2,7 @@
 import test_tabs { BrowserTab, css, wait }
 import ./game { Game, Step }
 import ./outcome { outcome_of }
-import ./page_helpers { logbook, open_phone, point, press, prompt, set_out, tap_at }
+import ./page_helpers { Form, logbook, open_phone, point, press, prompt, set_out, tap_at }
 import ./spots { spot }
 import ./stage { Stage }
 import ./story { Setup, Story, replay }
@@ -77,7 +77,12 @@ test "Undo and a new crossing each drop a tap's preview" {
   tab.press("2")
   tap_slab(tab, "A3")
   expect prompt(tab).ends_with("Tap again to go.")
-  if each(true, false) { tab.tap("Undo") } else { set_out(tab, "strait", 373) }
+  if each(true, false) {
+    tab.tap("Undo")
+  } else {
+    set_out(tab, Form { span: :strait, number: 373 })
+  }
+
   expect prompt(tab).starts_with("Get more weight")
   tap_slab(tab, "A3")
   expect logbook(tab).is_empty()

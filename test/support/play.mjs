@@ -1,6 +1,6 @@
 // Plays the game in a tab from chromium.mjs.
 
-export const theMatch = { water: "narrows", rival: "wily", kind: "two_legs", number: 45 }
+export const narrowsMatch = { water: "narrows", rival: "wily", kind: "two_legs", number: 45 }
 
 // Waits until there's something for the person to do.
 export function settle(tab) {
