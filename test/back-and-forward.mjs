@@ -4,18 +4,18 @@
 import assert from "node:assert/strict"
 import { test } from "node:test"
 import { withChromium } from "./support/chromium.mjs"
-import { march, setOut, settle, narrowsMatch } from "./support/play.mjs"
+import { narrowsMatch, setOut, settle, walk } from "./support/play.mjs"
 
 test("Back keeps the steps and the hint that came after a visit to another site", () =>
   withChromium(async open => {
     const tab = await open()
     await tab.visit(tab.game)
     await setOut(tab, narrowsMatch)
-    await march(tab, "Hauler", ["A1"])
+    await walk(tab, "Hauler", ["A1"])
     await tab.run(() => window.isFirstVisit = true)
     await tab.visit(tab.otherSite)
     await tab.visit(tab.game)
-    await march(tab, "Porter", ["A2", "B2"])
+    await walk(tab, "Porter", ["A2", "B2"])
     await tab.click("Hint")
     await tab.go(-1)
     await tab.go(-1)
@@ -97,7 +97,7 @@ test("a tab and its duplicate each come back to their own game", () =>
     await tab.go(-2)
     const duplicate = await tab.duplicate()
     assert.deepEqual(await game(duplicate), await game(tab))
-    await march(tab, "Hauler", ["A1"])
+    await walk(tab, "Hauler", ["A1"])
     await setOut(duplicate, soundCrossing)
     for (const either of [tab, duplicate]) {
       const shown = await game(either)
@@ -120,7 +120,7 @@ test("where the browser allows no storage, Back keeps the game that was left", (
     })
     await tab.visit(tab.game)
     await setOut(tab, narrowsMatch)
-    await march(tab, "Hauler", ["A1"])
+    await walk(tab, "Hauler", ["A1"])
     const shown = await game(tab)
     await tab.visit(tab.otherSite)
     await tab.visit(tab.game)

@@ -3,7 +3,7 @@
 import assert from "node:assert/strict"
 import { test } from "node:test"
 import { withChromium } from "./support/chromium.mjs"
-import { march, setOut, settle, narrowsMatch } from "./support/play.mjs"
+import { narrowsMatch, setOut, settle, walk } from "./support/play.mjs"
 
 // Runs in the page, and lists what's wrong with it.
 function faults(size) {
@@ -47,18 +47,18 @@ test("every screen has room at sizes from 16 to 24, in windows from 375 to 1920 
     await setOut(tab, narrowsMatch)
     await tab.click("Hint")
     await tab.click("Keys")
-    await march(tab, "Hauler", ["A1"])
-    await march(tab, "Porter", ["A2", "B2", "C2", "D1", "E2"])
+    await walk(tab, "Hauler", ["A1"])
+    await walk(tab, "Porter", ["A2", "B2", "C2", "D1", "E2"])
     assert.deepEqual(await tab.texts(".finish"), ["Finish for me"])
     await sweep()
 
-    await march(tab, "Porter", ["the east bank"])
+    await walk(tab, "Porter", ["the east bank"])
     await sweep()
 
     await tab.click("Play the return leg")
     await settle(tab)
-    await march(tab, "Hauler", ["A1"])
-    await march(tab, "Porter", ["A2", "B2"])
+    await walk(tab, "Hauler", ["A1"])
+    await walk(tab, "Porter", ["A2", "B2"])
     assert.deepEqual(await tab.texts(".ending h2"), ["The match is a tie, 2 all"])
     await sweep()
 

@@ -1,7 +1,7 @@
 // The first bridge begins with slabs A1 to A4, which are 3, 4, 5 and 1 thick.
 import test_tabs { BrowserTab, css, wait }
 import ./page_helpers {
-  Form, heading, logbook, open_game, open_page, pick, prompt, resume, set_out, walk,
+  Form, go_to, heading, logbook, open_game, open_page, pick, prompt, resume, set_out, walk,
 }
 import ./story_helpers { wander }
 
@@ -17,11 +17,7 @@ test "each walker is offered just the slabs that bear it" {
 
 test "the steps go from the west bank through the slabs by name, and so does the S key" {
   tab = open_game(Form { span: :strait, number: 95 })
-  for title in ["Porter", "Hauler"] {
-    pick(tab, title)
-    walk(tab, "A2")
-  }
-
+  for title in ["Porter", "Hauler"] { walk(tab, title, ["A2"]) }
   expect tab.texts(css(".choice")) == ["To the west bank", "To B1", "To B2"]
   for button in ["To the west bank", "To B1", "To B2", "To the west bank"] {
     tab.press("s")
@@ -38,13 +34,15 @@ test "the east bank comes last" {
   set_time_limit(120s)
   tab = open_game(Form { span: :sound, number: 1804 })
   pick(tab, "Scout")
-  for place in ["A1", "B2", "C1", "D1", "E1"] { walk(tab, place) }
+  for place in ["A1", "B2", "C1", "D1", "E1"] { go_to(tab, place) }
   expect tab.texts(css(".choice")) == ["To D1", "To D2", "To the east bank"]
 }
 
-test "the page answers a step, and both are logged" {
+test "the page answers a step within two seconds, and both are logged" {
   tab = open_page()
-  walk(tab, "A3")
+  tab.click("To A3")
+  wait(2s)
+  expect heading(tab) == "Your move"
   expect logbook(tab) == [
     "The page's Hauler steps to G2. Your Hauler must find another way.",
     "Your Hauler steps to A3. The page's Hauler must find another way.",
@@ -55,7 +53,7 @@ test "the page answers a step, and both are logged" {
 
 test "pointing at a step says what it would do, and doesn't take it" {
   tab = open_page()
-  walk(tab, "A3")
+  go_to(tab, "A3")
   tab.hover("To B3")
   expect prompt(tab).starts_with("If you go there: Your Hauler steps to B3. A3 thins to 2.")
   expect logbook(tab).size == 2
@@ -74,7 +72,7 @@ test "a hint names a step without taking it, and goes once a step is taken" {
   tab = open_page()
   tab.click("Hint")
   expect prompt(tab).starts_with("Hint: Your ") and logbook(tab).is_empty()
-  walk(tab, "A1")
+  go_to(tab, "A1")
   expect prompt(tab).starts_with("The page's ")
 }
 
@@ -90,9 +88,9 @@ test "after a hint, Enter doesn't take the step that was looked at before it" {
 // Scout needed.
 fn strand_the_scout(tab: BrowserTab) {
   set_out(tab, Form { span: :narrows, number: 158 })
-  for place in ["A2", "B2", "C3", "D2", "E3", "the east bank"] { walk(tab, place) }
-  for place in ["A1", "B1", "C1", "D1", "E1", "the east bank"] { walk(tab, place) }
-  for place in ["A1", "B1", "C2"] { walk(tab, place) }
+  for place in ["A2", "B2", "C3", "D2", "E3", "the east bank"] { go_to(tab, place) }
+  for place in ["A1", "B1", "C1", "D1", "E1", "the east bank"] { go_to(tab, place) }
+  for place in ["A1", "B1", "C2"] { go_to(tab, place) }
 }
 
 test "a whole game, with a stranding, a rescue and a win" {
@@ -106,13 +104,12 @@ test "a whole game, with a stranding, a rescue and a win" {
   pick(tab, "Hauler")
   expect prompt(tab) == "Your Hauler is already across."
 
-  walk(tab, "D1")
+  go_to(tab, "D1")
   expect prompt(tab)
     == "Your Scout steps to D1. C2 melts away. D2 drifts off. The page's Scout goes home by boat."
-  wait(2s)
-  walk(tab, "E2")
+  go_to(tab, "E2")
   expect not tab.is_visible(css(".ending"))
-  walk(tab, "the east bank")
+  go_to(tab, "the east bank")
   expect tab.texts(css(".ending h2")) == ["You win, 6 to 5"]
   expect tab.texts(css(".score")) == ["6", "5"]
   expect tab.attribute(css("canvas"), "aria-label")
@@ -145,6 +142,6 @@ test "sound starts off, and the game plays on with it" {
   tab = open_page()
   expect tab.attribute("Sound", "aria-pressed") == "false"
   tab.click("Sound")
-  walk(tab, "A3")
+  go_to(tab, "A3")
   expect tab.attribute("Sound", "aria-pressed") == "true" and logbook(tab).size == 2
 }

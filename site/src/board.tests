@@ -1,7 +1,7 @@
 // On the first bridge, the columns are 128 apart from x = 216, and A1 to A4 are 114 apart from
 // y = 185.
 import test_tabs { BrowserTab, css, wait }
-import ./page_helpers { Form, logbook, open_game, open_page, point, press, prompt, resume, walk }
+import ./page_helpers { Form, go_to, logbook, open_game, open_page, point, press, prompt, resume }
 import ./story_helpers { before_the_rescue }
 
 with test_tabs
@@ -70,10 +70,10 @@ test "the canvas shows a walker on its slab, and the slab thinner or gone once i
   (slab, y, before, after) = each(("A1", 185.0, 3, 0), ("A2", 299.0, 4, 1))
   coat = "#ff9d42"
   tab = open_page()
-  walk(tab, slab)
+  go_to(tab, slab)
   wait(1s)
   expect shade(tab, 216.0, y) == before and color(tab, 206.0, y - 23.0) == coat
-  walk(tab, "B1")
+  go_to(tab, "B1")
   wait(1s)
   expect shade(tab, 216.0, y) == after and color(tab, 206.0, y - 23.0) != coat
   expect color(tab, 334.0, 219.0) == coat
@@ -168,7 +168,7 @@ test "a safe step has an orange ring, a costly one a red ring, and a slab that's
 
 test "a ridden slab's name shows over its ring" {
   tab = open_page()
-  walk(tab, "A3")
+  go_to(tab, "A3")
   tab.press("2")
   wait(1s)
 

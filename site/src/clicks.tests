@@ -1,8 +1,8 @@
 // What counts as a click in the picture. On The Narrows, A1 is at (216, 204) and A2 at (216, 356),
 // and the Porter waits at (80, 356).
 import test_tabs { BrowserTab, css }
-import ./match_helpers { card, march, narrows_match, settle }
-import ./page_helpers { logbook, open_game, open_phone, point, press, prompt, tap_at }
+import ./match_helpers { card, narrows_match }
+import ./page_helpers { logbook, open_game, open_phone, point, press, prompt, settle, tap_at, walk }
 import ./stage { Point, Stage }
 import ./story { Setup, Story }
 
@@ -84,7 +84,7 @@ fn expect_no_place(tab: BrowserTab, at: Point) {
 test "the sky and the mountains above the west bank are no place, and its snow is" {
   set_time_limit(120s)
   tab = open_game(narrows_match)
-  march(tab, "Hauler", ["A1"])
+  walk(tab, "Hauler", ["A1"])
   for at in [Point(20.0, 20.0), Point(20.0, 120.0), Point(1180.0, 20.0)] {
     expect_no_place(tab, at)
   }
@@ -98,8 +98,8 @@ test "the sky and the mountains above the west bank are no place, and its snow i
 test "the sky above the east bank is no place, and its snow is" {
   set_time_limit(120s)
   tab = open_game(narrows_match)
-  march(tab, "Hauler", ["A1"])
-  march(tab, "Porter", ["A2", "B2", "C2", "D1", "E2"])
+  walk(tab, "Hauler", ["A1"])
+  walk(tab, "Porter", ["A2", "B2", "C2", "D1", "E2"])
   expect_no_place(tab, Point(1180.0, 20.0))
   expect logbook(tab).size == 9
   press(tab, 1150.0, 560.0)

@@ -1,8 +1,8 @@
 // "Finish for me" plays the person's side, but only while the page can't move.
 import random
-import test_tabs { BrowserTab, becomes_true, css, wait }
+import test_tabs { css, wait }
 import ./bridge { BridgeNumber }
-import ./page_helpers { Form, heading, logbook, open_game, pick, prompt, resume, walk }
+import ./page_helpers { Form, go_to, heading, logbook, open_game, prompt, resume, walk }
 import ./rival { Skill }
 import ./story { Setup, Story }
 import ./walkers { Side }
@@ -10,19 +10,11 @@ import ./words
 
 with test_tabs
 
-fn walk_along(tab: BrowserTab, title: Str, places: [Str]) {
-  for place in places {
-    pick(tab, title)
-    walk(tab, place)
-    expect becomes_true(30s, () => heading(tab) == "Your move")
-  }
-}
-
 test "finishing stops when a boat gives the page's Scout a route" {
   set_time_limit(120s)
   tab = open_game(Form { span: :sound, number: 1804 })
-  walk_along(tab, "Hauler", ["A1", "B2", "C1", "D1", "E1", "the east bank"])
-  walk_along(tab, "Scout", ["A3", "B3", "C3"])
+  walk(tab, "Hauler", ["A1", "B2", "C1", "D1", "E1", "the east bank"])
+  walk(tab, "Scout", ["A3", "B3", "C3"])
   tab.click("Finish for me")
   wait(20s)
   expect logbook(tab).size == 19
@@ -34,7 +26,7 @@ test "finishing stops when a boat gives the page's Scout a route" {
   expect prompt(tab)
     == "The page's Scout steps to E2. Finishing stopped, because the page could move again."
 
-  walk(tab, "C1")
+  go_to(tab, "C1")
   expect prompt(tab).ends_with("The page's Scout is stranded.")
   tab.click("Finish for me")
   wait(15s)
@@ -44,7 +36,7 @@ test "finishing stops when a boat gives the page's Scout a route" {
 test "finishing goes on past a boat that leaves the page's Hauler stranded" {
   set_time_limit(120s)
   tab = open_game(Form { span: :narrows, number: 1752 })
-  walk_along(tab, "Hauler", ["A1", "A2", "B2", "C3"])
+  walk(tab, "Hauler", ["A1", "A2", "B2", "C3"])
   earlier = logbook(tab).size
   tab.click("Finish for me")
   wait(30s)

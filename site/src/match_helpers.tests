@@ -1,28 +1,14 @@
 // Helpers that play two matches whose steps are known, and read back how a match stands.
-import test_tabs { BrowserTab, becomes_true, css }
-import ./page_helpers { Form, heading, pick }
+import test_tabs { BrowserTab, css }
+import ./page_helpers { Form, settle, walk }
 
 // Games on this bridge are short, so most tests play it.
 pub const narrows_crossing = Form { span: :narrows, number: 45, skill: :wily }
 pub const narrows_match = Form { ..narrows_crossing, kind: :two_legs }
 
-// Waits until there's something for the person to do.
-pub fn settle(tab: BrowserTab) {
-  expect becomes_true(60s, () => heading(tab) == "Your move" or tab.is_visible(css(".ending")))
-}
-
-pub fn march(tab: BrowserTab, title: Str, places: [Str]) {
-  for place in places {
-    pick(tab, title)
-    tab.click("To {place}")
-    tab.hover(css("h1"))
-    settle(tab)
-  }
-}
-
 pub fn win_the_first_leg(tab: BrowserTab) {
-  march(tab, "Hauler", ["A1"])
-  march(tab, "Porter", ["A2", "B2", "C2", "D1", "E2", "the east bank"])
+  walk(tab, "Hauler", ["A1"])
+  walk(tab, "Porter", ["A2", "B2", "C2", "D1", "E2", "the east bank"])
 }
 
 pub fn start_return_leg(tab: BrowserTab) {
@@ -31,13 +17,13 @@ pub fn start_return_leg(tab: BrowserTab) {
 }
 
 pub fn tie_the_match(tab: BrowserTab) {
-  march(tab, "Hauler", ["A1"])
-  march(tab, "Porter", ["A2", "B2"])
+  walk(tab, "Hauler", ["A1"])
+  walk(tab, "Porter", ["A2", "B2"])
 }
 
 pub fn lose_the_match(tab: BrowserTab) {
-  march(tab, "Hauler", ["A1", "B1"])
-  march(tab, "Porter", ["A2"])
+  walk(tab, "Hauler", ["A1", "B1"])
+  walk(tab, "Porter", ["A2"])
 }
 
 pub fn play_the_tie(tab: BrowserTab) {
@@ -49,7 +35,7 @@ pub fn play_the_tie(tab: BrowserTab) {
 pub const sound_crossing = Form { span: :sound, number: 155 }
 pub const sound_match = Form { ..sound_crossing, kind: :two_legs }
 
-// `go` walks one walker, as `march` does.
+// `go` walks one walker, as `walk` does.
 pub fn lead_on_the_sound(go: fn(Str, [Str])) {
   go("Hauler", ["A2", "B3", "C2"])
   go("Porter", ["A3"])

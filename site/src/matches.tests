@@ -1,10 +1,10 @@
 // Matches, as they're played on the page.
 import test_tabs { css, wait }
 import ./match_helpers {
-  card, expect_record, march, narrows_crossing, narrows_match, play_the_tie, settle, standing,
-  start_return_leg, tie_the_match, win_the_first_leg,
+  card, expect_record, narrows_crossing, narrows_match, play_the_tie, standing, start_return_leg,
+  tie_the_match, win_the_first_leg,
 }
-import ./page_helpers { heading, logbook, open_game, open_page, prompt, set_out }
+import ./page_helpers { heading, logbook, open_game, open_page, prompt, set_out, settle, walk }
 import ./story_helpers { first_save }
 
 with test_tabs
@@ -70,7 +70,7 @@ test "Undo in the return leg stops at the page's opening step, and makes the mat
   tab = open_game(narrows_match)
   win_the_first_leg(tab)
   start_return_leg(tab)
-  march(tab, "Hauler", ["A1"])
+  walk(tab, "Hauler", ["A1"])
   tab.click("Undo")
   tab.press("u")
   for _ in 0..2 {
@@ -104,7 +104,7 @@ test "a hint, or Undo at the first leg's card, makes both legs practice" {
     win_the_first_leg(tab)
     tab.click("Undo")
     expect tab.texts(css(".west .walker small"))[1] == "on E2" and card(tab).is_empty()
-    march(tab, "Porter", ["the east bank"])
+    walk(tab, "Porter", ["the east bank"])
   }
 
   expect standing(tab) == "Leg 1 of 2 · You 2, the page 0 · Practice"

@@ -1,11 +1,11 @@
 // Letting the page go first, as it's done on the page.
 import test_tabs { BrowserTab, css, wait }
 import ./match_helpers {
-  card, expect_record, march, narrows_crossing, narrows_match, play_the_tie, settle, standing,
-  start_return_leg, tie_the_match, win_the_first_leg,
+  card, expect_record, narrows_crossing, narrows_match, play_the_tie, standing, start_return_leg,
+  tie_the_match, win_the_first_leg,
 }
 import ./page_helpers {
-  Form, fill_in, heading, logbook, open_game, open_page, page_first_box, set_out,
+  Form, fill_in, heading, logbook, open_game, open_page, page_first_box, set_out, settle, walk,
 }
 import ./rival { Skill }
 import ./story_helpers { first_save }
@@ -19,8 +19,8 @@ const page_first = Form { ..narrows_crossing, toggles_box: true }
 
 fn lose_the_crossing(tab: BrowserTab) {
   settle(tab)
-  march(tab, "Hauler", ["A1"])
-  march(tab, "Porter", ["A2", "B2"])
+  walk(tab, "Hauler", ["A1"])
+  walk(tab, "Porter", ["A2", "B2"])
 }
 
 fn opens_ticked(tab: BrowserTab) -> Bool {
@@ -87,7 +87,7 @@ test "a reload and a new tab keep the steps and the choice" {
   set_time_limit(120s)
   tab = open_game(page_first)
   settle(tab)
-  march(tab, "Hauler", ["A1"])
+  walk(tab, "Hauler", ["A1"])
   entries = logbook(tab)
   expect entries.size == 3 and entries[0].starts_with("The page's Porter steps to E2.")
   tab.reload()

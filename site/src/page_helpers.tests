@@ -1,5 +1,5 @@
 // Helpers that open the page, play on it and read it back.
-import test_tabs { BrowserTab, css, open_blank_tab, wait }
+import test_tabs { BrowserTab, becomes_true, css, open_blank_tab }
 import ./bridge { Span }
 import ./contest { Kind }
 import ./rival { Skill }
@@ -69,11 +69,25 @@ pub fn open_touch_screen(save: Str, width: Int, height: Int) -> BrowserTab {
   tab
 }
 
-// Takes a step by its button, and waits for the page's reply.
-pub fn walk(tab: BrowserTab, place: Str) {
+// Waits until there's something for the person to do.
+pub fn settle(tab: BrowserTab) {
+  expect becomes_true(30s, () => heading(tab) == "Your move" or tab.is_visible(css(".ending")))
+}
+
+// Steps whichever walker is picked, by the step's button, and waits for the page's reply.
+pub fn go_to(tab: BrowserTab, place: Str) {
   tab.click("To {place}")
+
+  // A mouse that rests on a step button would preview it.
   tab.hover(css("h1"))
-  wait(2s)
+  settle(tab)
+}
+
+pub fn walk(tab: BrowserTab, title: Str, places: [Str]) {
+  for place in places {
+    pick(tab, title)
+    go_to(tab, place)
+  }
 }
 
 // Points at the canvas, in the units of a stage that's `width` wide.

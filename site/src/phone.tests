@@ -2,11 +2,11 @@
 import test_tabs { BoundingBox, BrowserTab, css }
 import ./bridge { Span }
 import ./match_helpers {
-  card, expect_record, lead_on_the_sound, settle, sound_match, standing, win_on_the_sound,
+  card, expect_record, lead_on_the_sound, sound_match, standing, win_on_the_sound,
 }
 import ./page_helpers {
   logbook, number_field, open_page, open_phone, open_touch_screen, page_first_box, prompt, set_out,
-  tap_at,
+  settle, tap_at,
 }
 import ./rival
 import ./stage { Stage, slant }

@@ -1,7 +1,7 @@
 // Reads back the text that the page writes on its canvas, and where it goes.
 import test_tabs { BrowserTab, css, wait }
 import ./game { Step }
-import ./page_helpers { open_page, open_phone, pick, resume, walk }
+import ./page_helpers { go_to, open_page, open_phone, pick, resume }
 import ./pen { Lettering }
 import ./spots { spot }
 import ./story_helpers { before_the_rescue, sharing_a2 }
@@ -68,13 +68,13 @@ test "each slab shows its thickness, and what its riders will leave" {
     "D2 5", "D3 3", "E1 4", "E2 3", "E3 2", "E4 3", "F1 7", "F2 2", "F3 4", "G1 1", "G2 5", "G3 4",
     "G4 3",
   ]
-  walk(tab, "A3")
+  go_to(tab, "A3")
   expect read_slabs(next_frame(), stage)[..7]
     == ["A1 3", "A2 4", "A3 5→2", "A4 1", "B1 4", "B2 2", "B3 7"]
   pick(tab, "Porter")
-  walk(tab, "A3")
+  go_to(tab, "A3")
   expect read_slabs(next_frame(), stage)[2] == "A3 5→0"
-  walk(tab, "B3")
+  go_to(tab, "B3")
   expect read_slabs(next_frame(), stage)[..7]
     == ["A1 3", "A2 4", "A3 3→0", "A4 1", "B1 4", "B2 2", "B3 7→5"]
 }
@@ -82,7 +82,7 @@ test "each slab shows its thickness, and what its riders will leave" {
 test "each walker shows its weight, and so does the ice that it melts" {
   set_time_limit(120s)
   tab = open_page()
-  walk(tab, "A3")
+  go_to(tab, "A3")
   tab.click("To B3")
   wait(250ms)
 

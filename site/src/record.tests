@@ -1,10 +1,10 @@
 import test_tabs { BrowserTab, becomes_true, css, wait }
 import ./bridge { Span }
 import ./match_helpers {
-  card, expect_record, lead_on_the_sound, lose_the_match, march, narrows_match, play_the_tie,
-  settle, sound_match, start_return_leg, tie_the_match, win_on_the_sound, win_the_first_leg,
+  card, expect_record, lead_on_the_sound, lose_the_match, narrows_match, play_the_tie, sound_match,
+  start_return_leg, tie_the_match, win_on_the_sound, win_the_first_leg,
 }
-import ./page_helpers { logbook, open_game, open_page, pick, set_out }
+import ./page_helpers { logbook, open_game, open_page, pick, set_out, settle, walk }
 
 const one_tie = "0 won, 1 tied, 0 lost"
 const one_loss = "0 won, 0 tied, 1 lost"
@@ -23,13 +23,13 @@ test "every water, number and rival has a key of its own" {
 test "a match counts as its last step is taken, and the first result stands" with test_tabs {
   set_time_limit(180s)
   tab = open_game(narrows_match)
-  march(tab, "Hauler", ["A1"])
-  march(tab, "Porter", ["A2", "B2", "C2"])
+  walk(tab, "Hauler", ["A1"])
+  walk(tab, "Porter", ["A2", "B2", "C2"])
   tab.click("Finish for me")
   expect becomes_true(30s, () => card(tab) == ["First leg: you 2, the page 0"])
   start_return_leg(tab)
   tab.press("u")
-  march(tab, "Hauler", ["A1", "B1"])
+  walk(tab, "Hauler", ["A1", "B1"])
   pick(tab, "Porter")
   tab.click("To A2")
   expect becomes_true(30s, () => logbook(tab)[0].contains("gets across"))
@@ -70,9 +70,9 @@ test "two tabs share one record" with test_tabs {
   for tab in [first, second] { expect_record(tab, wily: one_tie) }
 
   set_out(second, sound_match)
-  lead_on_the_sound((title, places) => march(second, title, places))
+  lead_on_the_sound((title, places) => walk(second, title, places))
   start_return_leg(second)
-  win_on_the_sound((title, places) => march(second, title, places))
+  win_on_the_sound((title, places) => walk(second, title, places))
   for tab in [first, second] {
     expect_record(tab, gentle: "1 won, 0 tied, 0 lost", wily: one_tie)
   }
@@ -85,8 +85,8 @@ test "of two tabs that end a match at the same time, just one counts it" with te
   set_time_limit(180s)
   both = [open_the_return_leg(), open_page()]
   for tab in both {
-    march(tab, "Hauler", ["A1"])
-    march(tab, "Porter", ["A2"])
+    walk(tab, "Hauler", ["A1"])
+    walk(tab, "Porter", ["A2"])
   }
 
   for tab in both { tab.click("To B2") }

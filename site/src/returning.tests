@@ -2,10 +2,9 @@
 import json
 import test_tabs { BrowserTab, css, wait }
 import ./match_helpers {
-  card, expect_record, march, narrows_match, settle, sound_crossing, standing, start_return_leg,
-  tie_the_match,
+  card, expect_record, narrows_match, sound_crossing, standing, start_return_leg, tie_the_match,
 }
-import ./page_helpers { Form, logbook, open_game, open_page, set_out }
+import ./page_helpers { Form, logbook, open_game, open_page, set_out, settle, walk }
 
 with test_tabs
 
@@ -23,14 +22,14 @@ fn back_twice(tab: BrowserTab) {
 // The match has 2 entries when the first visit ends, and 6 when this does.
 fn play_over_two_visits() -> BrowserTab {
   tab = open_game(narrows_match)
-  march(tab, "Hauler", ["A1"])
+  walk(tab, "Hauler", ["A1"])
   return_by_address(tab)
-  march(tab, "Porter", ["A2", "B2"])
+  walk(tab, "Porter", ["A2", "B2"])
   tab
 }
 
 fn play_on_to_the_tie(tab: BrowserTab) {
-  march(tab, "Porter", ["C2", "D1", "E2", "the east bank"])
+  walk(tab, "Porter", ["C2", "D1", "E2", "the east bank"])
   start_return_leg(tab)
   tie_the_match(tab)
 }
@@ -54,12 +53,12 @@ test "Back and Forward keep a game that was set out later, and who went first" {
   return_by_address(tab)
   set_out(tab, Form { ..narrows_match, toggles_box: true })
   settle(tab)
-  march(tab, "Hauler", ["A1"])
+  walk(tab, "Hauler", ["A1"])
   back_twice(tab)
   expect tab.texts(css(".setup")) == ["The Narrows · No. 45 · Wily rival"]
   expect logbook(tab).size == 3 and logbook(tab).last() == "The page's Hauler steps to E3."
 
-  march(tab, "Porter", ["A2"])
+  walk(tab, "Porter", ["A2"])
   entries = logbook(tab)
   for _ in 0..2 { tab.forward() }
   expect entries.size == 5 and logbook(tab) == entries
@@ -80,7 +79,7 @@ test "Back keeps a match's last card, and doesn't count it again" {
 test "Back doesn't bring in another tab's game, or change what a new tab opens" {
   set_time_limit(120s)
   first = open_game(narrows_match)
-  march(first, "Hauler", ["A1"])
+  walk(first, "Hauler", ["A1"])
   leave(first)
   second = open_game(sound_crossing)
   first.back()
@@ -94,9 +93,9 @@ test "Back doesn't bring in another tab's game, or change what a new tab opens" 
 test "Back keeps the steps that couldn't be stored" {
   set_time_limit(120s)
   tab = open_game(narrows_match)
-  march(tab, "Hauler", ["A1"])
+  walk(tab, "Hauler", ["A1"])
   tab.set_storage_full(true)
-  march(tab, "Porter", ["A2"])
+  walk(tab, "Porter", ["A2"])
   if each(true, false) {
     return_by_address(tab)
     expect logbook(tab).size == 2
@@ -116,7 +115,7 @@ test "a page that was left during a step doesn't play on from there" {
   wait(each(100ms, 700ms))
   return_by_address(tab)
   settle(tab)
-  march(tab, "Porter", ["A2"])
+  walk(tab, "Porter", ["A2"])
   entries = logbook(tab)
   back_twice(tab)
   wait(3s)
@@ -131,7 +130,7 @@ test "a reload keeps the game, though the tab's id was swapped for an earlier on
   leave(earlier)
   tab = open_game(narrows_match)
   tab.store(:session, "tab", id, is_heard: false)
-  march(tab, "Hauler", ["A1"])
+  walk(tab, "Hauler", ["A1"])
   tab.reload()
   expect id is not none and logbook(tab).size == 2
 }
@@ -139,7 +138,7 @@ test "a reload keeps the game, though the tab's id was swapped for an earlier on
 test "what's kept for a closed tab goes after a day, and the games and the record stay" {
   set_time_limit(120s)
   tab = open_game(narrows_match)
-  march(tab, "Hauler", ["A1"])
+  walk(tab, "Hauler", ["A1"])
   tab.store(:local, "record/wily/sound/1", `"won"`)
   before = tab.stored_keys(:local)
 

@@ -2,7 +2,7 @@ import random { Rng }
 import test_tabs { BrowserTab, becomes_true, css, wait }
 import ./bridge { Span }
 import ./page_helpers {
-  Form, heading, logbook, number_field, open_game, open_page, pick, set_out, walk,
+  Form, go_to, heading, logbook, number_field, open_game, open_page, pick, set_out,
 }
 import ./story { Story }
 import ./story_helpers { first_save }
@@ -18,7 +18,7 @@ test "Undo takes back a step and its reply, whenever it's pressed" {
   expect heading(tab) == "Your move"
   wait(3s)
   expect logbook(tab).is_empty() and heading(tab) == "Your move"
-  walk(tab, "A1")
+  go_to(tab, "A1")
   expect logbook(tab).size == 2
 }
 
@@ -33,7 +33,7 @@ test "a new crossing replaces one whose step is still playing out" {
 
 test "a bad number is explained and can't be used, and Cancel keeps the game" {
   tab = open_page()
-  walk(tab, "A3")
+  go_to(tab, "A3")
   tab.click("New crossing")
   advice = "Enter a whole number from 1 to 9999."
   expect not tab.is_visible(advice)
@@ -82,7 +82,7 @@ test "two tabs don't disturb each other's games" {
 test "the game goes on when nothing can be saved" {
   tab = open_page()
   tab.set_storage_full(true)
-  walk(tab, "A3")
+  go_to(tab, "A3")
   expect logbook(tab).size == 2
 }
 
@@ -156,7 +156,7 @@ test "the page keeps to its story through any two acts in a row, and a reload" {
 
 test "a reload keeps a tab's game, though another tab has begun a new one" {
   (first, second) = (open_page(), open_page())
-  walk(first, "A1")
+  go_to(first, "A1")
   set_out(second, Form { span: :sound, number: 5 })
   first.reload()
   expect first.texts(css(".setup")) == ["The Strait · No. 373 · Gentle rival"]

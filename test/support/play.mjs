@@ -22,7 +22,7 @@ export async function setOut(tab, { water, rival, kind, number, pageGoesFirst = 
   await settle(tab)
 }
 
-export async function march(tab, title, places) {
+export async function walk(tab, title, places) {
   for (const place of places) {
     await tab.click(title)
     await tab.click(`To ${place}`)
