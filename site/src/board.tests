@@ -1,33 +1,36 @@
 // On the first bridge, the columns are 128 apart from x = 216, and A1 to A4 are 114 apart from
 // y = 185.
 import test_tabs { BrowserTab, css, wait }
-import ./page_helpers { Form, go_to, logbook, open_game, open_page, point, press, prompt, resume }
+import ./page_helpers {
+  Form, canvas_scale, click_at, go_to, hover_at, logbook, on_canvas, open_game, open_page, prompt,
+  resume,
+}
 import ./story_helpers { before_the_rescue }
 
 with test_tabs
 
 test "a walker is picked and moved on the canvas" {
   tab = open_page()
-  press(tab, 80.0, 235.0)
-  point(tab, 216.0, 527.0)
+  click_at(tab, Point(80.0, 235.0))
+  hover_at(tab, Point(216.0, 527.0))
   expect prompt(tab).starts_with("If you go there: Your Scout steps to A4.")
-  press(tab, 216.0, 527.0)
+  click_at(tab, Point(216.0, 527.0))
   expect logbook(tab) == ["Your Scout steps to A4."]
 }
 
 test "a step onto thin ice or too far is explained, and not taken" {
   tab = open_page()
-  press(tab, 216.0, 527.0)
+  click_at(tab, Point(216.0, 527.0))
   expect prompt(tab) == "A4 has 1 to spare, and your Hauler weighs 3."
-  press(tab, 600.0, 356.0)
+  click_at(tab, Point(600.0, 356.0))
   expect prompt(tab) == "Your Hauler can't reach D2 in one step."
   expect logbook(tab).is_empty()
 }
 
 test "a second step isn't taken before the page has moved" {
   tab = open_page()
-  press(tab, 216.0, 413.0)
-  press(tab, 344.0, 470.0)
+  click_at(tab, Point(216.0, 413.0))
+  click_at(tab, Point(344.0, 470.0))
   wait(5s)
   expect logbook(tab).size == 2
 }
@@ -35,13 +38,13 @@ test "a second step isn't taken before the page has moved" {
 test "on a phone the bridge stands upright, and fits" {
   tab = open_page(width: 360)
   expect not tab.overflows_horizontally(css("html"))
-  press(tab, 354.0, 586.0, width: 560.0)
+  click_at(tab, Point(354.0, 586.0))
   expect logbook(tab)[0].starts_with("Your Hauler steps to A3.")
 }
 
 fn color(tab: BrowserTab, x: F64, y: F64) -> Text {
-  scale = tab.bounding_box(css("canvas")).width / 1200.0
-  pixel = tab.color_at(css("canvas"), x * scale, y * scale)
+  at = on_canvas(tab, Point(x, y))
+  pixel = tab.color_at(css("canvas"), at.x, at.y)
   "#{pixel.r.hex(2)}{pixel.g.hex(2)}{pixel.b.hex(2)}"
 }
 
@@ -94,7 +97,7 @@ fn layers(tab: BrowserTab, x: F64, y: F64) -> Int {
 
 // Which points of a numeral-sized patch are dark.
 fn ink(tab: BrowserTab, x: F64, y: F64) -> List<Bool> {
-  scale = tab.bounding_box(css("canvas")).width / 1200.0
+  scale = canvas_scale(tab)
   List.filled_by(77, i => {
     (across, down) = (2.0 * F64(i % 7 - 3), 2.0 * F64(i / 7 - 5))
     tab.color_at(css("canvas"), (x + across) * scale, (y + down) * scale).g < 110
@@ -141,7 +144,7 @@ test "a ridden slab's numerals and its tags show over everything else" {
 test "a hint doesn't hide why a step was refused" {
   tab = open_page()
   tab.click("Hint")
-  press(tab, 600.0, 356.0)
+  click_at(tab, Point(600.0, 356.0))
   expect prompt(tab).ends_with("can't reach D2 in one step.")
 }
 

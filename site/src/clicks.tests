@@ -2,9 +2,13 @@
 // and the Porter waits at (80, 356).
 import test_tabs { BrowserTab, css }
 import ./match_helpers { card, narrows_match }
-import ./page_helpers { logbook, open_game, open_phone, point, press, prompt, settle, tap_at, walk }
-import ./stage { Point, Stage }
+import ./page_helpers {
+  click_at, hover_at, logbook, on_canvas, open_game, open_page, picked, prompt, settle,
+  slide_finger, tap_at, walk,
+}
+import ./stage { Point }
 import ./story { Setup, Story }
+import ./story_helpers { save_of }
 
 with test_tabs
 
@@ -14,13 +18,11 @@ const a2 = Point(216.0, 356.0)
 const sky = Point(600.0, 20.0)
 
 fn drag(tab: BrowserTab, from: Point, to: Point) {
-  point(tab, from.x, from.y)
+  hover_at(tab, from)
   tab.pointer_down()
-  point(tab, to.x, to.y)
+  hover_at(tab, to)
   tab.pointer_up()
 }
-
-fn picked(tab: BrowserTab) -> List<Text> { tab.texts(css(".walker[aria-pressed=true] b")) }
 
 test "a drag to a slab takes no step, and a click that wobbles does" {
   tab = open_game(narrows_match)
@@ -29,7 +31,7 @@ test "a drag to a slab takes no step, and a click that wobbles does" {
     expect logbook(tab).is_empty() and picked(tab) == ["Hauler"]
   }
 
-  press(tab, porter.x, porter.y)
+  click_at(tab, porter)
   drag(tab, a2, a2.plus(5.0, 0.0))
   settle(tab)
   expect logbook(tab) == ["The page's Scout steps to E2.", "Your Porter steps to A2."]
@@ -62,22 +64,22 @@ test "a press from any one thing to another does nothing, and within one it's a 
 // A2's reach ends at x = 280. The browser still calls a slide this short a tap.
 test "a finger that slides on to a previewed slab, or off it, doesn't take the step" {
   (from, to) = each((276.0, 284.0), (284.0, 276.0), (268.0, 276.0))
-  tab = open_phone(Story(Setup { span: :narrows, number: 45 }), width: 1280, height: 900)
-  tap_at(tab, Stage(:narrows, false), a2)
-  scale = tab.bounding_box(css("canvas")).width / 1200.0
-  tab.finger_down(css("canvas"), from * scale, 362.0 * scale)
-  tab.finger_move(css("canvas"), to * scale, 362.0 * scale)
-  tab.finger_up()
+  tab = open_page(
+    save: save_of(Story(Setup { span: :narrows, number: 45 })),
+    has_touch_screen: true,
+  )
+  tap_at(tab, a2)
+  slide_finger(tab, on_canvas(tab, Point(from, 362.0)), on_canvas(tab, Point(to, 362.0)))
   expect logbook(tab).size == if max(from, to) < 280.0 { 1 } else { 0 }
 }
 
 // Neither the mouse nor two taps get any answer there.
 fn expect_no_place(tab: BrowserTab, at: Point) {
   before = state(tab)
-  point(tab, at.x, at.y)
+  hover_at(tab, at)
   expect before.last() == prompt(tab) and not tab.is_visible(css(".pointing"))
-  press(tab, at.x, at.y)
-  for _ in 0..2 { tap_at(tab, Stage(:narrows, false), at) }
+  click_at(tab, at)
+  for _ in 0..2 { tap_at(tab, at) }
   expect state(tab) == before
 }
 
@@ -90,7 +92,7 @@ test "the sky and the mountains above the west bank are no place, and its snow i
   }
 
   expect logbook(tab).size == 2
-  press(tab, 40.0, 560.0)
+  click_at(tab, Point(40.0, 560.0))
   expect logbook(tab).reversed()[2]
     == "Your Hauler steps to the west bank. A1 melts away. Your Hauler is stranded."
 }
@@ -102,7 +104,7 @@ test "the sky above the east bank is no place, and its snow is" {
   walk(tab, "Porter", ["A2", "B2", "C2", "D1", "E2"])
   expect_no_place(tab, Point(1180.0, 20.0))
   expect logbook(tab).size == 9
-  press(tab, 1150.0, 560.0)
+  click_at(tab, Point(1150.0, 560.0))
   settle(tab)
   expect card(tab) == ["First leg: you 2, the page 0"]
 }

@@ -3,18 +3,31 @@ import test_tabs { BrowserTab, becomes_true, css, open_blank_tab }
 import ./bridge { Span }
 import ./contest { Kind }
 import ./rival { Skill }
-import ./stage { Point, Stage }
+import ./stage { Point }
 import ./story { Story }
 import ./story_helpers { save_of }
 
 // Few frames are drawn, so that whole games are quick.
-pub fn open_page(width: Int = 1280, save: Str? = none) -> BrowserTab {
+pub fn open_page(
+  save: Str? = none,
+  width: Int = 1280,
+  height: Int = 900,
+  has_touch_screen: Bool = false,
+) -> BrowserTab {
   tab = open_blank_tab()
+  if has_touch_screen { tab.add_touch_screen() }
   if save is not none { tab.store(:local, "crossing", save) }
-  tab.resize(width, 900)
+  tab.resize(width, height)
   tab.set_frame_rate(1)
   tab.visit("/")
   tab
+}
+
+// Opens the page partway through a game.
+pub fn resume(story: Story) -> BrowserTab { open_page(save: save_of(story)) }
+
+pub fn open_phone(save: Str? = none, width: Int = 375, height: Int = 667) -> BrowserTab {
+  open_page(save: save, width: width, height: height, has_touch_screen: true)
 }
 
 // What to enter in "New crossing". The tick box stays as it opens, unless it's toggled.
@@ -50,25 +63,6 @@ pub fn open_game(form: Form) -> BrowserTab {
   tab
 }
 
-// Opens the page partway through a game.
-pub fn resume(story: Story, width: Int = 1280) -> BrowserTab {
-  open_page(width: width, save: save_of(story))
-}
-
-pub fn open_phone(story: Story, width: Int = 375, height: Int = 667) -> BrowserTab {
-  open_touch_screen(save_of(story), width, height)
-}
-
-pub fn open_touch_screen(save: Str, width: Int, height: Int) -> BrowserTab {
-  tab = open_blank_tab()
-  tab.add_touch_screen()
-  tab.store(:local, "crossing", save)
-  tab.resize(width, height)
-  tab.set_frame_rate(1)
-  tab.visit("/")
-  tab
-}
-
 // Waits until there's something for the person to do.
 pub fn settle(tab: BrowserTab) {
   expect becomes_true(30s, () => heading(tab) == "Your move" or tab.is_visible(css(".ending")))
@@ -90,26 +84,44 @@ pub fn walk(tab: BrowserTab, title: Str, places: [Str]) {
   }
 }
 
-// Points at the canvas, in the units of a stage that's `width` wide.
-pub fn point(tab: BrowserTab, x: F64, y: F64, width: F64 = 1200.0) {
-  scale = tab.bounding_box(css("canvas")).width / width
-  tab.point_at(css("canvas"), x * scale, y * scale)
+// The stage is 1200 units wide, or 560 when it's upright. This is how many pixels a unit takes.
+pub fn canvas_scale(tab: BrowserTab) -> F64 {
+  canvas = tab.bounding_box(css("canvas"))
+  canvas.width / if canvas.width < canvas.height { 560.0 } else { 1200.0 }
 }
 
-pub fn press(tab: BrowserTab, x: F64, y: F64, width: F64 = 1200.0) {
-  point(tab, x, y, width: width)
+// Where a point of the stage is, in pixels from the canvas's corner.
+pub fn on_canvas(tab: BrowserTab, at: Point) -> Point {
+  scale = canvas_scale(tab)
+  Point(at.x * scale, at.y * scale)
+}
+
+pub fn hover_at(tab: BrowserTab, at: Point) {
+  Point { x, y } = on_canvas(tab, at)
+  tab.point_at(css("canvas"), x, y)
+}
+
+pub fn click_at(tab: BrowserTab, at: Point) {
+  hover_at(tab, at)
   tab.pointer_down()
   tab.pointer_up()
 }
 
-// Taps a point of the stage with a finger.
-pub fn tap_at(tab: BrowserTab, stage: Stage, at: Point) {
-  scale = tab.bounding_box(css("canvas")).width / stage.width()
-  tab.finger_down(css("canvas"), at.x * scale, at.y * scale)
+pub fn tap_at(tab: BrowserTab, at: Point) {
+  Point { x, y } = on_canvas(tab, at)
+  tab.finger_down(css("canvas"), x, y)
+  tab.finger_up()
+}
+
+// Unlike the others, this takes pixels from the canvas's corner, as a browser measures a slide.
+pub fn slide_finger(tab: BrowserTab, from: Point, to: Point) {
+  tab.finger_down(css("canvas"), from.x, from.y)
+  tab.finger_move(css("canvas"), to.x, to.y)
   tab.finger_up()
 }
 
 pub fn pick(tab: BrowserTab, title: Str) { tab.click(css(".west .walker b", text: title)) }
+pub fn picked(tab: BrowserTab) -> List<Text> { tab.texts(css(".walker[aria-pressed=true] b")) }
 pub fn logbook(tab: BrowserTab) -> List<Text> { tab.texts(css(".logbook li")) }
 pub fn prompt(tab: BrowserTab) -> Text { tab.texts(css(".prompt")).join("") }
 pub fn heading(tab: BrowserTab) -> Text { tab.texts(css(".turn h2")).join("") }

@@ -5,8 +5,7 @@ import ./match_helpers {
   card, expect_record, lead_on_the_sound, sound_match, standing, win_on_the_sound,
 }
 import ./page_helpers {
-  logbook, number_field, open_page, open_phone, open_touch_screen, page_first_box, prompt, set_out,
-  settle, tap_at,
+  logbook, number_field, open_page, open_phone, page_first_box, prompt, set_out, settle, tap_at,
 }
 import ./rival
 import ./stage { Stage, slant }
@@ -22,8 +21,8 @@ fn is_inside(box: BoundingBox, width: Int, height: Int) -> Bool {
 }
 
 test "a refusal is in view, along with the whole picture" {
-  (tab, stage) = (open_phone(Story(Setup {})), Stage(:strait, true))
-  tap_at(tab, stage, stage.center(5))
+  (tab, stage) = (open_phone(), Stage(:strait, true))
+  tap_at(tab, stage.center(5))
   expect prompt(tab) == "A4 has 1 to spare, and your Hauler weighs 3."
   for box in tab.bounding_boxes(css("canvas, .prompt")) { expect is_inside(box, 375, 667) }
 
@@ -66,7 +65,11 @@ test "all that play needs is in view, nothing covers the ice, and a preview move
     wander(:strait, 9143, 25),
     wander(:sound, 2, 546),
   )
-  tab = open_touch_screen(each(save_of(told), practice_match_save(told)), width, height)
+  tab = open_phone(
+    save: each(save_of(told), practice_match_save(told)),
+    width: width,
+    height: height,
+  )
   tab.press("1")
   expect_in_view(tab, told.setup.span, width, height)
   fixtures = css("canvas, .choice")
@@ -81,7 +84,7 @@ test "all that play needs is in view, nothing covers the ice, and a preview move
 test "the last card of a match is in view, whatever it says of the record" {
   (width, height) = each((375, 667), (390, 800))
   save = finished_match_save(each("practice", "repeat", "unsaved", "added"))
-  tab = open_touch_screen(save, width, height)
+  tab = open_phone(save: save, width: width, height: height)
   expect card(tab).size == 3 and not tab.overflows_horizontally(css(".ending"))
   expect_in_view(tab, :sound, width, height)
 }
@@ -91,7 +94,7 @@ test "no card covers ice, at any size" {
   set_time_limit(120s)
   ended = wander(:sound, 2, 546)
   save = each(save_of(ended), practice_match_save(ended), finished_match_save("repeat"))
-  tab = if each(true, false) { open_touch_screen(save, 1280, 900) } else { open_page(save: save) }
+  tab = open_page(save: save, has_touch_screen: each(true, false))
   stage = Stage(:sound, false)
   ice_begins = (stage.center(5).y - stage.radius() * slant) / stage.height()
   for (width, height) in [
@@ -118,7 +121,7 @@ fn tap_along(tab: BrowserTab, title: Str, places: [Str]) {
 
 test "a match is played by finger, with its line and both cards in view" {
   set_time_limit(180s)
-  tab = open_phone(Story(Setup {}))
+  tab = open_phone()
   set_out(tab, sound_match)
 
   // A mouse that rests on a step button would preview it.
@@ -140,7 +143,7 @@ test "a match is played by finger, with its line and both cards in view" {
 
 test "the box is ticked by finger, and the crossing that the page opens is played by finger" {
   set_time_limit(180s)
-  tab = open_phone(Story(Setup {}))
+  tab = open_phone()
   tab.tap("New crossing")
   tab.type(number_field, "0")
   tab.tap(page_first_box)
@@ -158,7 +161,7 @@ test "the box is ticked by finger, and the crossing that the page opens is playe
 // longest was measured at 7.2, and the field's padding and arrow take 48.
 test "New crossing is in view, with room for each of its choices" {
   (width, height) = each((375, 667), (390, 800))
-  tab = open_phone(Story(Setup {}), width: width, height: height)
+  tab = open_phone(width: width, height: height)
   tab.tap("New crossing")
   tab.type(number_field, "0")
   for box in tab.bounding_boxes(css("dialog, dialog :is(label, select, input, small, button)")) {

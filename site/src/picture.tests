@@ -4,7 +4,7 @@ import ./game { Step }
 import ./page_helpers { go_to, open_page, open_phone, pick, resume }
 import ./pen { Lettering }
 import ./spots { spot }
-import ./story_helpers { before_the_rescue, sharing_a2 }
+import ./story_helpers { before_the_rescue, save_of, sharing_a2 }
 
 with test_tabs, Lettering = UnseenLettering {}
 
@@ -95,7 +95,7 @@ test "tags tell who's stranded, and what a step would strand or set adrift" {
   set_time_limit(120s)
   stage = Stage(:narrows, each(false, true))
   var told = before_the_rescue()
-  tab = resume(told, width: if stage.is_upright { 360 } else { 1280 })
+  tab = open_page(save: save_of(told), width: if stage.is_upright { 360 } else { 1280 })
   expect read_tags(next_frame(), stage, told.game()) == Set.of(["east_scout: stranded"])
   expect read_slabs(next_frame(), stage) == [
     "", "A2 1", "A3 1", "", "B2 1", "", "C2 1→0", "", "D1 1", "D2 stranded 1→0", "E1 1", "E2 1", "",
@@ -133,14 +133,14 @@ test "on a shared slab, the tag is on the walker who's stranded" {
 
 test "a slab keeps its name while it has riders" {
   stage = Stage(:strait, each(false, true))
-  _ = if stage.is_upright { open_phone(sharing_a2()) } else { resume(sharing_a2()) }
+  _ = if stage.is_upright { open_phone(save: save_of(sharing_a2())) } else { resume(sharing_a2()) }
   ridden = read_slabs(next_frame(), stage).filter(text => text.contains("→"))
   expect ridden.map(text => "{text.cut(' ').0}") == ["A2", "G1", "G3"]
 }
 
 test "a tap's preview stays on the canvas once the finger has lifted" {
   (told, stage) = (before_the_rescue(), Stage(:narrows, true))
-  tab = open_phone(told)
+  tab = open_phone(save: save_of(told))
   tab.tap("To B2")
   expect read_tags(next_frame(), stage, told.game())
     == Set.of(["east_scout: stranded", "D2: will drift", "west_scout: will strand"])

@@ -1,25 +1,26 @@
 // The keys, the pointer and a hint can each ask for a preview, and there's room for only one.
 import test_tabs { BrowserTab, css }
-import ./page_helpers { open_page, point, prompt, resume }
+import ./page_helpers { hover_at, open_page, picked, prompt, resume }
+import ./stage { Point }
 import ./story_helpers { before_the_rescue }
 
 with test_tabs
 
 type Glance = next_step | hint | scout | hauler | over_button | over_slab | over_sky
 
-fn glance(tab: BrowserTab, kind: Glance, slab: Str, x: F64, y: F64) {
+fn glance(tab: BrowserTab, kind: Glance, slab: Str, center: Point) {
   match kind {
     :next_step => tab.press("s")
     :hint => tab.press("h")
     :scout => tab.press("1")
     :hauler => tab.press("3")
     :over_button => tab.hover("To {slab}")
-    :over_slab => point(tab, x, y)
-    :over_sky => point(tab, 600.0, 20.0)
+    :over_slab => hover_at(tab, center)
+    :over_sky => hover_at(tab, Point(600.0, 20.0))
   }
 
   // Enter would take the step whose button has the focus.
-  walker = tab.texts(css(".walker[aria-pressed=true] b"))[0]
+  walker = picked(tab)[0]
   for button in tab.texts(css(".choice:focus")) {
     expect prompt(tab).contains(": Your {walker} steps to {button[3..]}.")
   }
@@ -39,15 +40,15 @@ test "after any two glances, Enter and a click would do just what's shown" {
   set_time_limit(120s)
 
   // Before the rescue the Hauler is across, so picking it brings a notice.
-  (tab, slab, x, y) = if each(true, false) {
-    (open_page(), "A2", 216.0, 299.0)
+  (tab, slab, center) = if each(true, false) {
+    (open_page(), "A2", Point(216.0, 299.0))
   } else {
-    (resume(before_the_rescue()), "B2", 408.0, 432.0)
+    (resume(before_the_rescue()), "B2", Point(408.0, 432.0))
   }
 
   for first in Glance.all {
     for second in Glance.all {
-      for kind in [Glance.next_step, first, second] { glance(tab, kind, slab, x, y) }
+      for kind in [Glance.next_step, first, second] { glance(tab, kind, slab, center) }
     }
   }
 }
@@ -55,7 +56,7 @@ test "after any two glances, Enter and a click would do just what's shown" {
 test "a pointer that strays over nothing leaves the keys their step" {
   tab = open_page()
   tab.press("s")
-  point(tab, 600.0, 20.0)
+  hover_at(tab, Point(600.0, 20.0))
   tab.hover(css("h1"))
   expect tab.is_focused("To A1") and prompt(tab) == "If you go there: Your Hauler steps to A1."
 }

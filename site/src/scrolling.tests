@@ -2,7 +2,7 @@
 import test_tabs { BrowserTab, css }
 import ./game { Game }
 import ./match_helpers { narrows_match }
-import ./page_helpers { logbook, open_game, prompt, resume }
+import ./page_helpers { logbook, on_canvas, open_game, prompt, resume }
 import ./stage { Point, Stage }
 import ./story_helpers { wander }
 
@@ -17,10 +17,9 @@ fn move_to(tab: BrowserTab, at: Point) {
   tab.point_at(css("main"), at.x - frame.x, at.y - frame.y)
 }
 
-fn in_window(tab: BrowserTab, stage: Stage, at: Point) -> Point {
+fn in_window(tab: BrowserTab, at: Point) -> Point {
   canvas = tab.bounding_box(css("canvas"))
-  scale = canvas.width / stage.width()
-  Point(canvas.x + at.x * scale, canvas.y + at.y * scale)
+  on_canvas(tab, at).plus(canvas.x, canvas.y)
 }
 
 test "in a short window, pointing at a slab after S leaves the page where it is" {
@@ -29,7 +28,7 @@ test "in a short window, pointing at a slab after S leaves the page where it is"
   tab.press("s")
   tab.scroll_by(css(".choice:focus"), 0.0, -2000.0)
   expect scrolled(tab) == 0.0
-  move_to(tab, in_window(tab, Stage(:narrows, false), Point(216.0, 356.0)))
+  move_to(tab, in_window(tab, Point(216.0, 356.0)))
   expect scrolled(tab) == 0.0
   expect prompt(tab).starts_with("If you go there: Your Hauler steps to A2.")
   tab.press("enter")
@@ -39,7 +38,7 @@ test "in a short window, pointing at a slab after S leaves the page where it is"
 // Where the middle of each step button, and of each of the Hauler's next slabs, is in the window.
 fn previewing_points(tab: BrowserTab, stage: Stage, game: Game) -> List<Point> {
   steps = game.steps().filter(step => step.walker == :west_hauler)
-  steps.map(step => in_window(tab, stage, stage.center(step.to)))
+  steps.map(step => in_window(tab, stage.center(step.to)))
     + tab.bounding_boxes(css(".choice")).map(box => Point(box.x + 9.0, box.y + box.height / 2.0))
 }
 

@@ -2,10 +2,14 @@
 import test_tabs { BrowserTab, css, wait }
 import ./game { Game, Step }
 import ./outcome { outcome_of }
-import ./page_helpers { Form, logbook, open_phone, point, press, prompt, set_out, tap_at }
+import ./page_helpers {
+  Form, click_at, hover_at, logbook, on_canvas, open_phone, picked, prompt, set_out, slide_finger,
+  tap_at,
+}
 import ./spots { spot }
 import ./stage { Stage }
 import ./story { Setup, Story, replay }
+import ./story_helpers { save_of }
 import ./walkers { Side }
 import ./web { east_bank }
 import ./words
@@ -15,11 +19,11 @@ with test_tabs
 fn tap_slab(tab: BrowserTab, name: Str) {
   stage = Stage(:strait, true)
   slab = stage.slabs.first_where(other => other.name() == name) else panic("there's no such slab")
-  tap_at(tab, stage, stage.center(slab.place))
+  tap_at(tab, stage.center(slab.place))
 }
 
 test "a tap previews a step, and a tap on the same step's button takes it" {
-  tab = open_phone(Story(Setup {}))
+  tab = open_phone()
   tap_slab(tab, "A3")
   expect logbook(tab).is_empty()
   expect prompt(tab)
@@ -34,12 +38,12 @@ test "a tap previews a step, and a tap on the same step's button takes it" {
 
 test "a refused tap drops the preview, and so does picking a walker" {
   (told, stage) = (Story(Setup {}), Stage(:strait, true))
-  tab = open_phone(told)
+  tab = open_phone(save: save_of(told))
   tap_slab(tab, "A3")
   tap_slab(tab, "A4")
   expect prompt(tab) == "A4 has 1 to spare, and your Hauler weighs 3."
   tap_slab(tab, "A3")
-  tap_at(tab, stage, spot(stage, told.game(), :west_porter).plus(0.0, -24.0))
+  tap_at(tab, spot(stage, told.game(), :west_porter).plus(0.0, -24.0))
   tap_slab(tab, "A3")
   expect logbook(tab).is_empty()
   expect prompt(tab).starts_with("If you go there: Your Porter steps to A3.")
@@ -48,7 +52,7 @@ test "a refused tap drops the preview, and so does picking a walker" {
 }
 
 test "one tap takes a hinted step" {
-  tab = open_phone(Story(Setup {}))
+  tab = open_phone()
   tab.tap("Hint")
   expect prompt(tab).starts_with("Hint: Your Hauler steps to A3.")
   if each(true, false) { tap_slab(tab, "A3") } else { tab.tap("To A3") }
@@ -56,12 +60,9 @@ test "one tap takes a hinted step" {
 }
 
 test "beside a touch screen, one click of a mouse still takes a step" {
-  (tab, stage) = (open_phone(Story(Setup {})), Stage(:strait, true))
+  (tab, stage) = (open_phone(), Stage(:strait, true))
   a3 = stage.center(4)
-  always(
-    () => not prompt(tab).contains("Tap again to go."),
-    () => press(tab, a3.x, a3.y, width: stage.width()),
-  )
+  always(() => not prompt(tab).contains("Tap again to go."), () => click_at(tab, a3))
   expect logbook(tab) == ["Your Hauler steps to A3. The page's Hauler must find another way."]
 }
 
@@ -71,7 +72,7 @@ fn after_one_step() -> Story {
 }
 
 test "Undo and a new crossing each drop a tap's preview" {
-  tab = open_phone(Story(Setup {}))
+  tab = open_phone()
   for target in ["To A1", "To A1"] { tab.tap(target) }
   wait(2s)
   tab.press("2")
@@ -89,7 +90,7 @@ test "Undo and a new crossing each drop a tap's preview" {
 }
 
 test "after a finger, a click or Enter still takes a step at once" {
-  tab = open_phone(Story(Setup {}))
+  tab = open_phone()
   if each(true, false) {
     tab.tap("To A1")
   } else {
@@ -102,12 +103,9 @@ test "after a finger, a click or Enter still takes a step at once" {
 }
 
 test "a finger that trembles still only previews, and one that scrolls does nothing" {
-  (tab, stage) = (open_phone(Story(Setup {})), Stage(:strait, true))
-  scale = tab.bounding_box(css("canvas")).width / stage.width()
-  (a3, slide) = (stage.center(4), each(3.0, 80.0))
-  tab.finger_down(css("canvas"), a3.x * scale, a3.y * scale)
-  tab.finger_move(css("canvas"), a3.x * scale, a3.y * scale - slide)
-  tab.finger_up()
+  (tab, stage) = (open_phone(), Stage(:strait, true))
+  (a3, slide) = (on_canvas(tab, stage.center(4)), each(3.0, 80.0))
+  slide_finger(tab, a3, a3.plus(0.0, -slide))
   expect logbook(tab).is_empty() and prompt(tab).contains("A3") == (slide == 3.0)
 }
 
@@ -124,7 +122,7 @@ fn previewed(tab: BrowserTab, game: Game) -> Step? {
 type End = first | last
 
 fn step_at(end: End, tab: BrowserTab, game: Game) -> Step {
-  title = tab.texts(css(".walker[aria-pressed=true] b"))[0]
+  title = picked(tab)[0]
   steps = game.steps().filter(step => step.walker.title == title).sorted_by(step => step.to)
   steps[if end == :first { 0 } else { steps.size - 1 }]
 }
@@ -145,7 +143,7 @@ fn act_out(act: Act, tab: BrowserTab, game: Game) -> Bool {
     :tap_place(end) | :tap_button(end) => {
       (step, shown) = (step_at(end, tab, game), previewed(tab, game))
       if act is :tap_place(_) {
-        tap_at(tab, stage, stage.center(step.to).plus(34.0, 8.0))
+        tap_at(tab, stage.center(step.to).plus(34.0, 8.0))
       } else {
         tab.tap("To {words.place_name(:strait, step.to)}")
       }
@@ -159,11 +157,11 @@ fn act_out(act: Act, tab: BrowserTab, game: Game) -> Bool {
     }
     :tap_too_far => {
       step = Step { ..step_at(:first, tab, game), to: east_bank }
-      tap_at(tab, stage, stage.center(east_bank))
+      tap_at(tab, stage.center(east_bank))
       expect prompt(tab) == words.refusal(:strait, game, step)
     }
     :tap_walker => {
-      tap_at(tab, stage, spot(stage, game, :west_hauler).plus(0.0, -24.0))
+      tap_at(tab, spot(stage, game, :west_hauler).plus(0.0, -24.0))
       expect previewed(tab, game) is none
     }
     :hint => {
@@ -174,7 +172,7 @@ fn act_out(act: Act, tab: BrowserTab, game: Game) -> Bool {
     :mouse_over => {
       step = step_at(:last, tab, game)
       at = stage.center(step.to)
-      for aside in [4.0, 0.0] { point(tab, at.x + aside, at.y, width: stage.width()) }
+      for aside in [4.0, 0.0] { hover_at(tab, at.plus(aside, 0.0)) }
       expect previewed(tab, game) == step
     }
   }
@@ -194,7 +192,7 @@ test "after any two acts, a tap takes the step that's previewed, and only previe
   acts: List<Act> = taps[..2] + [:tap_too_far, :tap_walker, :hint, :next_step, :mouse_over]
   first = each(acts)
   told = after_one_step()
-  tab = open_phone(told)
+  tab = open_phone(save: save_of(told))
   for second in acts {
     for last in taps {
       tab.press("3")
