@@ -18,6 +18,13 @@ function faults(size) {
   return found
 }
 
+// Runs in the page, and says where each party is from the status line.
+function placeOfParties() {
+  const { bottom } = document.querySelector(".prompt").getBoundingClientRect()
+  const parties = [...document.querySelectorAll(".party")]
+  return parties.map(party => party.getBoundingClientRect().top < bottom ? "beside" : "below")
+}
+
 async function expectRoom(tab, sizes, widths) {
   const found = []
   for (const size of sizes) {
@@ -37,6 +44,19 @@ test("at sizes 20 and 24, the status line has room and nothing scrolls sideways"
     await tab.visit(tab.game)
     await setOut(tab, narrowsMatch)
     await expectRoom(tab, [20, 24], [375, 961, 1024, 1366, 1920])
+  }))
+
+test("at sizes 12 and 16, the parties move below the status line as the window narrows to 960", () =>
+  withChromium(async open => {
+    const tab = await open()
+    await tab.visit(tab.game)
+    for (const size of [12, 16]) {
+      await tab.send("Page.setFontSizes", { fontSizes: { standard: size } })
+      for (const [width, place] of [[961, "beside"], [960, "below"]]) {
+        await tab.resize(width, 768)
+        assert.deepEqual(await tab.run(placeOfParties), [place, place], `size ${size} at ${width}`)
+      }
+    }
   }))
 
 test("every screen has room at sizes from 16 to 24, in windows from 375 to 1920 wide", () =>

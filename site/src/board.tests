@@ -1,9 +1,10 @@
 // On the first bridge, the columns are 128 apart from x = 216, and A1 to A4 are 114 apart from
 // y = 185.
 import test_tabs { BrowserTab, css, wait }
+import ./match_helpers { narrows_crossing }
 import ./page_helpers {
-  Form, canvas_scale, click_at, go_to, hover_at, logbook, on_canvas, open_game, open_page, prompt,
-  resume,
+  Form, canvas_scale, click_at, go_to, hover_at, logbook, on_canvas, open_game, open_page, pick,
+  picked, prompt, resume, walk,
 }
 import ./story_helpers { before_the_rescue }
 
@@ -40,6 +41,20 @@ test "on a phone the bridge stands upright, and fits" {
   expect not tab.overflows_horizontally(css("html"))
   click_at(tab, Point(354.0, 586.0))
   expect logbook(tab)[0].starts_with("Your Hauler steps to A3.")
+}
+
+test "the bridge turns upright as the window narrows to 700, and play goes on" {
+  tab = open_game(narrows_crossing)
+  walk(tab, "Hauler", ["A1"])
+  pick(tab, "Porter")
+  for width in [701, 700] {
+    tab.resize(width, 900)
+    canvas = tab.bounding_box(css("canvas"))
+    expect (canvas.width > canvas.height) == (width == 701) and picked(tab) == ["Porter"]
+  }
+
+  click_at(tab, Point(280.0, 586.0))
+  expect logbook(tab)[0] == "Your Porter steps to A2."
 }
 
 fn color(tab: BrowserTab, x: F64, y: F64) -> Text {

@@ -1,9 +1,9 @@
 // What counts as a click in the picture. On The Narrows, A1 is at (216, 204) and A2 at (216, 356),
 // and the Porter waits at (80, 356).
 import test_tabs { BrowserTab, css }
-import ./match_helpers { card, narrows_match }
+import ./match_helpers { card, narrows_crossing, narrows_match }
 import ./page_helpers {
-  click_at, hover_at, logbook, on_canvas, open_game, open_page, picked, prompt, settle,
+  click_at, hover_at, logbook, on_canvas, open_game, open_page, picked, prompt, set_out, settle,
   slide_finger, tap_at, walk,
 }
 import ./stage { Point }
@@ -15,6 +15,7 @@ with test_tabs
 const porter = Point(80.0, 356.0)
 const a1 = Point(216.0, 204.0)
 const a2 = Point(216.0, 356.0)
+const sea = Point(600.0, 570.0)
 const sky = Point(600.0, 20.0)
 
 fn drag(tab: BrowserTab, from: Point, to: Point) {
@@ -45,7 +46,7 @@ fn state(tab: BrowserTab) -> List<Text> {
 
 test "a press from any one thing to another does nothing, and within one it's a click" {
   set_time_limit(180s)
-  (scout, b2, sea) = (Point(80.0, 235.0), Point(408.0, 432.0), Point(600.0, 570.0))
+  (scout, b2) = (Point(80.0, 235.0), Point(408.0, 432.0))
   (west_snow, east_snow) = (Point(40.0, 560.0), Point(1150.0, 560.0))
   things = [scout, porter, a1, a2, b2, west_snow, east_snow, sea]
   from = each(things)
@@ -71,6 +72,19 @@ test "a finger that slides on to a previewed slab, or off it, doesn't take the s
   tap_at(tab, a2)
   slide_finger(tab, on_canvas(tab, Point(from, 362.0)), on_canvas(tab, Point(to, 362.0)))
   expect logbook(tab).size == if max(from, to) < 280.0 { 1 } else { 0 }
+}
+
+test "a tap on the open sea or the sky leaves a tap's preview as it is" {
+  tab = open_page(has_touch_screen: true)
+  set_out(tab, narrows_crossing)
+  tab.hover(css("h1"))
+  for at in [a1, sea, sky] {
+    tap_at(tab, at)
+    expect prompt(tab) == "If you go there: Your Hauler steps to A1. Tap again to go."
+  }
+
+  tap_at(tab, a1)
+  expect logbook(tab) == ["Your Hauler steps to A1."]
 }
 
 // Neither the mouse nor two taps get any answer there.

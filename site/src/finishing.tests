@@ -2,7 +2,8 @@
 import random
 import test_tabs { css, wait }
 import ./bridge { BridgeNumber }
-import ./page_helpers { Form, go_to, heading, logbook, open_game, prompt, resume, walk }
+import ./match_helpers { card, narrows_crossing }
+import ./page_helpers { Form, go_to, heading, logbook, open_game, prompt, resume, settle, walk }
 import ./rival { Skill }
 import ./story { Setup, Story }
 import ./walkers { Side }
@@ -42,6 +43,23 @@ test "finishing goes on past a boat that leaves the page's Hauler stranded" {
   wait(30s)
   expect logbook(tab).reversed()[earlier + 4].contains("The page's Hauler goes home by boat.")
   expect tab.texts(css(".ending h2")) == ["You win, 3 to 0"]
+}
+
+test "a reload ends finishing, which is then offered again" {
+  set_time_limit(120s)
+  tab = open_game(narrows_crossing)
+  walk(tab, "Hauler", ["A1"])
+  walk(tab, "Porter", ["A2", "B2", "C2"])
+  tab.click("Finish for me")
+  wait(300ms)
+  expect heading(tab) == "Your party is on the move"
+  tab.reload()
+  wait(5s)
+  expect logbook(tab).size == 8 and logbook(tab)[0] == "Your Porter steps to D1. C2 melts away."
+  expect heading(tab) == "Your move"
+  tab.click("Finish for me")
+  settle(tab)
+  expect logbook(tab).size == 10 and card(tab) == ["You win, 2 to 0"]
 }
 
 // A game on the Sound, in which half of the person's steps are careless.

@@ -1,5 +1,5 @@
 // Matches, as they're played on the page.
-import test_tabs { css, wait }
+import test_tabs { css, open_blank_tab, wait }
 import ./match_helpers {
   card, expect_record, narrows_crossing, narrows_match, play_the_tie, standing, start_return_leg,
   tie_the_match, win_the_first_leg,
@@ -160,6 +160,24 @@ test "one crossing has no match line and can still be undone, and so it is with 
   expect_record(tab)
   tab.click("Undo")
   expect heading(tab) == "Your move" and not tab.is_visible(css(".standing"))
+}
+
+// The page wrote this, two steps into the return leg of a match that it opened.
+const saved_match: [u8] = embed "golden/practice-match.json"
+
+test "a saved match and a saved result open as they were, and the match plays on" {
+  set_time_limit(120s)
+  open_blank_tab().store(:local, "record/gentle/sound/155", `"won"`)
+  tab = open_page(save: saved_match.utf8())
+  expect logbook(tab).size == 2 and standing(tab) == "Leg 2 of 2 · You 0, the page 2 · Practice"
+  expect tab.stored(:session, "own-crossing") == tab.stored(:local, "crossing")
+  walk(tab, "Porter", ["A2", "B2", "C2", "D1", "E2", "the east bank"])
+  expect card(tab) == [
+    "The match is a tie, 2 all",
+    "For you, the legs went 0 to 2 and 2 to 0.",
+    "Practice, so it isn't in your record.",
+  ]
+  expect_record(tab, gentle: "1 won, 0 tied, 0 lost")
 }
 
 test "How to cross explains matches and practice" {

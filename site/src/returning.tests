@@ -2,9 +2,10 @@
 import json
 import test_tabs { BrowserTab, css, wait }
 import ./match_helpers {
-  card, expect_record, narrows_match, sound_crossing, standing, start_return_leg, tie_the_match,
+  card, expect_record, narrows_crossing, narrows_match, sound_crossing, standing, start_return_leg,
+  tie_the_match,
 }
-import ./page_helpers { Form, logbook, open_game, open_page, set_out, settle, walk }
+import ./page_helpers { Form, logbook, open_game, open_page, pick, picked, set_out, settle, walk }
 
 with test_tabs
 
@@ -64,6 +65,19 @@ test "Back and Forward keep a game that was set out later, and who went first" {
   expect entries.size == 5 and logbook(tab) == entries
   tab.reload()
   expect logbook(tab) == entries and logbook(open_page()) == entries
+}
+
+test "Back keeps the walker who was picked, unless the game has changed since" {
+  set_time_limit(120s)
+  tab = open_game(narrows_crossing)
+  pick(tab, "Scout")
+  leave(tab)
+  tab.back()
+  expect picked(tab) == ["Scout"]
+  return_by_address(tab)
+  walk(tab, "Porter", ["A2"])
+  back_twice(tab)
+  expect logbook(tab).size == 2 and picked(tab) == ["Hauler"]
 }
 
 test "Back keeps a match's last card, and doesn't count it again" {

@@ -1,8 +1,10 @@
 import random { Rng }
 import test_tabs { BrowserTab, becomes_true, css, wait }
 import ./bridge { Span }
+import ./match_helpers { narrows_crossing }
 import ./page_helpers {
-  Form, go_to, heading, logbook, number_field, open_game, open_page, pick, set_out,
+  Form, go_to, heading, logbook, number_field, open_game, open_page, pick, picked, prompt, set_out,
+  walk,
 }
 import ./story { Story }
 import ./story_helpers { first_save }
@@ -20,6 +22,26 @@ test "Undo takes back a step and its reply, whenever it's pressed" {
   expect logbook(tab).is_empty() and heading(tab) == "Your move"
   go_to(tab, "A1")
   expect logbook(tab).size == 2
+}
+
+test "Undo picks the walker whose step it took back" {
+  tab = open_game(narrows_crossing)
+  walk(tab, "Hauler", ["A1"])
+  walk(tab, "Porter", ["A2"])
+  pick(tab, "Scout")
+  tab.click("Undo")
+  expect logbook(tab).size == 2 and picked(tab) == ["Porter"]
+  tab.click("Undo")
+  expect logbook(tab).is_empty() and picked(tab) == ["Hauler"]
+}
+
+test "the heaviest walker who can go on takes over from a stranded one, who can't be picked" {
+  tab = open_game(narrows_crossing)
+  walk(tab, "Hauler", ["A1", "the west bank"])
+  expect logbook(tab).size == 4 and picked(tab) == ["Porter"]
+  tab.press("3")
+  expect picked(tab) == ["Porter"]
+  expect prompt(tab) == "Your Hauler is stranded: no route to the far bank can bear 3."
 }
 
 test "a new crossing replaces one whose step is still playing out" {

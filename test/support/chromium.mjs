@@ -1,5 +1,5 @@
-// Drives the built site in Chromium, for what a page test can't set up: the back/forward cache and
-// the browser's font size.
+// Drives the built site in Chromium, for what a page test can't do, such as leaving for another
+// site or changing the browser's font size.
 import { spawn } from "node:child_process"
 import { once } from "node:events"
 import { mkdtemp, readFile, rm } from "node:fs/promises"
