@@ -44,7 +44,7 @@ pub fn build(span: Span, number: BridgeNumber) -> Ice {
   var rng = random.new(number)
   loop {
     ice = Ice { web: Frozen.of(weave(span, edit rng)), thickness: freeze(span, edit rng) }
-    if Game(ice).status(:west_hauler) == :walking { return ice }
+    if Game(ice, opener: :west).status(:west_hauler) == :walking { return ice }
   }
 }
 

@@ -30,7 +30,7 @@ fn expect_same_from_both_sides(span: Span, number: BridgeNumber) {
 fn expect_room_for_anyone_but_not_everyone(span: Span, number: BridgeNumber) {
   ice = build(span, number)
   expect ice.drifted() == ice
-  expect Walker.all.all(walker => Game(ice).status(walker) == :walking)
+  expect Walker.all.all(walker => Game(ice, opener: :west).status(walker) == :walking)
   middle = span.slabs().filter(slab => slab.column == span.columns / 2)
   expect middle.sum(slab => Int(ice.thickness[slab.place])) < 12
 }

@@ -17,7 +17,7 @@ pub view Chooser(on.close) {
   var span = session.setup.span
   var skill = session.setup.skill
   var kind = session.contest.kind
-  var page_goes_first = session.opener == :east
+  var page_goes_first = session.contest.first_leg.opener == :east
   var number: BridgeNumber? = session.random_number()
 
   fn set_out() {

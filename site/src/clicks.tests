@@ -66,7 +66,7 @@ test "a press from any one thing to another does nothing, and within one it's a 
 test "a finger that slides on to a previewed slab, or off it, doesn't take the step" {
   (from, to) = each((276.0, 284.0), (284.0, 276.0), (268.0, 276.0))
   tab = open_page(
-    save: save_of(Story(Setup { span: :narrows, number: 45 })),
+    save: save_of(Story(Setup { span: :narrows, number: 45 }, opener: :west)),
     has_touch_screen: true,
   )
   tap_at(tab, a2)

@@ -1,6 +1,7 @@
 // What's being played: one crossing, or a match of two legs on the same bridge.
 import ./bridge { build }
-import ./game { Step }
+import ./game { Game, Step }
+import ./ice { Ice }
 import ./rival
 import ./story { Setup, Story, a_replay_loses_nothing, replay }
 import ./walkers { Side, Walker }
@@ -40,10 +41,22 @@ pub type Contest {
     if (old self).is_decided() { identical(self, old self) }
   }
 
-pub fn Contest.new(setup: Setup, kind: Kind, opener: Side = :west) -> Contest {
+// The ice is whole, everyone is at home, and the opener has the turn unless it can't move.
+spec fn is_start(game: Game, whole: Ice, opener: Side) -> Bool {
+  identical(game.ice, whole)
+    and (game.turn() == opener) == game.can_move(opener)
+    and every walker: Walker { game.place(walker) == walker.side.home }
+}
+
+pub fn Contest.new(setup: Setup, kind: Kind, opener: Side) -> Contest {
   claim result.kind == kind and result.first_leg.setup == setup and not result.is_practice
   claim result.first_leg.outcomes.is_empty() and result.return_leg is none
   claim result.first_leg.opener == opener
+
+  // A water and a number give the same ice whoever goes first, and the side that's asked to does.
+  claim if build(setup.span, setup.number) returns ice {
+    is_start(result.story().game(), ice, opener)
+  }
 
   Contest { kind, first_leg: Story(setup, opener: opener), return_leg: none, is_practice: false }
 }
@@ -152,7 +165,7 @@ pub fn Contest.leader(self) -> Side? {
   if lead > 0 { :west } else if lead < 0 { :east } else { none }
 }
 
-pub fn replay_crossing(setup: Setup, steps: [Step], opener: Side = :west) -> Contest {
+pub fn replay_crossing(setup: Setup, steps: [Step], opener: Side) -> Contest {
   Contest {
     kind: :one_crossing,
     first_leg: replay(setup, steps, opener: opener),
@@ -167,7 +180,7 @@ pub fn replay_match(
   steps: [Step],
   return_steps: List<Step>?,
   is_practice: Bool,
-  opener: Side = :west,
+  opener: Side,
 ) -> Contest {
   claim result.kind == :two_legs and result.is_practice == is_practice
 
@@ -181,27 +194,14 @@ pub fn replay_match(
   Contest { kind: :two_legs, first_leg, return_leg, is_practice }
 }
 
-// The leg that a side opens starts on the whole bridge, with everyone at home and that side to
-// move.
-pub proof fn the_legs_start_alike(contest: Contest, leg: Story, side: Side) {
-  require identical(contest.return_leg, some(leg))
+// A match is fair: each side opens a leg, and both start on the whole of the same bridge.
+pub proof fn the_legs_start_alike(contest: Contest, return_leg: Story, side: Side) {
+  require identical(contest.return_leg, some(return_leg))
 
-  spec start = if side == contest.first_leg.opener { contest.first_leg.start } else { leg.start }
-  claim if build(contest.first_leg.setup.span, contest.first_leg.setup.number) returns ice {
-    identical(start.ice, ice)
-      and (start.turn() == side) == start.can_move(side)
-      and every walker: Walker { start.place(walker) == walker.side.home }
-  }
-}
-
-// A water and a number give the same ice whoever goes first, and the side that's asked to does.
-pub proof fn either_side_gets_the_same_start(setup: Setup, kind: Kind, opener: Side) {
-  claim if Contest(setup, kind, opener: opener) returns contest
-      and build(setup.span, setup.number) returns ice {
-    start = contest.story().game()
-    identical(start.ice, ice)
-      and (start.turn() == opener) == start.can_move(opener)
-      and every walker: Walker { start.place(walker) == walker.side.home }
+  spec first_leg = contest.first_leg
+  spec start = if side == first_leg.opener { first_leg.start } else { return_leg.start }
+  claim if build(first_leg.setup.span, first_leg.setup.number) returns ice {
+    is_start(start, ice, side)
   }
 }
 

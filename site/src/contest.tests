@@ -105,7 +105,7 @@ test "a random match follows the model to its end, and then stays as it is" (
 }
 
 test "a single crossing has no return leg, can be undone at its end, and is never practice" {
-  var contest = Contest(Setup {}, :one_crossing), rng = random.new(1)
+  var contest = Contest(Setup {}, :one_crossing, opener: :west), rng = random.new(1)
   expect contest.hint() is not none
   while rng.choice(contest.story().game().steps()) is some(step) { expect contest.play(step) }
   contest.begin_return_leg()
@@ -121,7 +121,7 @@ test "a crossing that the page opens has the same ice, and is undone as far as t
   set_time_limit(120s)
   setup = Setup { span, number }
   var contest = Contest(setup, :one_crossing, opener: :east), rng = random.new(seed)
-  expect contest.story().start.ice == Contest(setup, :one_crossing).story().start.ice
+  expect contest.story().start.ice == Contest(setup, :one_crossing, opener: :west).story().start.ice
   while rng.choice(contest.story().game().steps()) is some(step) { expect contest.play(step) }
   steps = contest.story().steps()
   expect steps[0].walker.side == :east
@@ -134,5 +134,6 @@ test "a crossing that the page opens has the same ice, and is undone as far as t
 
 test "a save can't skip to the return leg" {
   opening = Step { walker: :east_scout, to: 26 }
-  expect replay_match(Setup {}, [], [opening], false) == Contest(Setup {}, :two_legs)
+  expect replay_match(Setup {}, [], [opening], false, opener: :west)
+    == Contest(Setup {}, :two_legs, opener: :west)
 }

@@ -29,7 +29,9 @@ pub view Ending() {
 }
 
 view PlayAgain() {
-  fn begin(setup: Setup) { session.begin(setup, session.contest.kind, session.opener) }
+  fn begin(setup: Setup) {
+    session.begin(setup, session.contest.kind, session.contest.first_leg.opener)
+  }
 
   <div class="choices">
     <button class="small" on.click={begin(session.setup)}>"Try this bridge again"</button>

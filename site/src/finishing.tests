@@ -64,7 +64,7 @@ test "a reload ends finishing, which is then offered again" {
 
 // A game on the Sound, in which half of the person's steps are careless.
 fn until_the_page_is_stuck(number: BridgeNumber) -> Story {
-  var told = Story(Setup { span: :sound, number }), rng = random.new(number)
+  var told = Story(Setup { span: :sound, number }, opener: :west), rng = random.new(number)
   while told.game().can_move(:east) {
     if told.game().turn() == Side.west and rng.chance(0.5) {
       expect told.play(rng.choice(told.game().steps()) else panic("there's no step"))

@@ -26,7 +26,7 @@ fn load(places: Places, place: Place) -> Int {
 }
 
 // Everyone starts on their own bank, and the opener moves first.
-pub fn Game.new(ice: Ice, opener: Side = :west) -> Game {
+pub fn Game.new(ice: Ice, opener: Side) -> Game {
   claim every walker: Walker { result.place(walker) == walker.side.home }
   claim identical(result.ice, ice)
   claim (result.turn() == opener) == result.can_move(opener)

@@ -9,7 +9,7 @@ test "a slab melts when it's left, and not when it's entered" {
 }
 
 test "a step is refused out of turn, off the links or onto thin ice" {
-  var game = Game(ice_of([2, 9, 9], [[0, 2, 3, 1], [0, 4, 3]]))
+  var game = Game(ice_of([2, 9, 9], [[0, 2, 3, 1], [0, 4, 3]]), opener: :west)
   expect not game.play(Step { walker: :east_scout, to: 3 })
   expect not game.play(Step { walker: :west_scout, to: 3 })
   expect not game.play(Step { walker: :west_hauler, to: 2 })
@@ -52,6 +52,6 @@ test "one heavy walker ties with two light ones" {
 }
 
 test "with no ice, the game is over at once" {
-  game = Game(ice_of([], []))
+  game = Game(ice_of([], []), opener: :west)
   expect game.turn() is none and game.leader() is none
 }

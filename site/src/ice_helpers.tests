@@ -21,7 +21,7 @@ pub fn first_slabs(ice: Ice, count: Size) -> List<Int> {
 }
 
 pub fn played(ice: Ice, steps: [(Walker, Place)]) -> Game {
-  var game = Game(ice)
+  var game = Game(ice, opener: :west)
   for (walker, to) in steps {
     if not game.play(Step { walker, to }) { panic("a step was refused") }
   }

@@ -3,14 +3,14 @@ import ./bridge { BridgeNumber, Span, build }
 import ./ice_helpers { ice_of }
 
 test "the safest route takes the thicker ice, and none that's too thin" {
-  game = Game(ice_of([2, 7, 2], [[0, 2, 4, 1], [0, 3, 4]]))
+  game = Game(ice_of([2, 7, 2], [[0, 2, 4, 1], [0, 3, 4]]), opener: :west)
   expect safest_route(game, :west_porter)?.places == [3, 4, 1]
   expect safest_route(game, :west_hauler) is none
 }
 
 test "two walkers don't count on the same ice" {
   // There's ice for just the Hauler, at a risk of 60 for the slab and 34 for the bank.
-  expect prospects(Game(ice_of([3], [[0, 2, 1]])), :west) == 3 * (990 - 94)
+  expect prospects(Game(ice_of([3], [[0, 2, 1]]), opener: :west), :west) == 3 * (990 - 94)
 }
 
 // Works back from the far bank, and goes over every link as often as there are places.
@@ -40,7 +40,7 @@ test "no route is safer than the safest" (
   walker: Walker,
   seed: u16,
 ) {
-  var game = Game(build(span, number)), rng = random.new(seed)
+  var game = Game(build(span, number), opener: :west), rng = random.new(seed)
   while rng.choice(game.steps()) is some(step) {
     route = safest_route(game, walker)
     expect route?.risk == least_risk(game, walker)

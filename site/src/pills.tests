@@ -89,7 +89,7 @@ test "each tag is by just its own walker, and no tag or name clashes with anythi
   seed: u16,
 ) {
   stage = Stage(span, is_upright)
-  var game = Game(build(span, number)), rng = random.new(seed)
+  var game = Game(build(span, number), opener: :west), rng = random.new(seed)
   loop {
     choices = game.steps().filter_map(step => outcome_of(game, step))
     for choice in choices {

@@ -42,9 +42,9 @@ pub fn choose(game: Game, skill: Skill) -> Step? {
 // The step that the page takes by itself: its own, or its best for a person who has asked it to
 // finish.
 pub fn play_on(game: Game, skill: Skill) -> Step? {
-  spec is_contest = game.can_move(:east)
+  spec page_can_move = game.can_move(:east)
   claim if result is some(step) { game.allows(step) }
-  claim (result is none) == (game.turn() is none or (game.turn() == Side.west and is_contest))
+  claim (result is none) == (game.turn() is none or (game.turn() == Side.west and page_can_move))
 
   // Whatever the rule above says, it never moves for the person while a walker of its own could.
   claim if result is some(step) and step.walker.side == :west {

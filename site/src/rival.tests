@@ -4,7 +4,7 @@ import ./ice_helpers { ice_of, played }
 import ./outcome { outcome_of }
 
 fn match_up(span: Span, number: BridgeNumber, west: Skill, east: Skill) -> Game {
-  var game = Game(build(span, number))
+  var game = Game(build(span, number), opener: :west)
   while choose(game, if game.turn() == Side.west { west } else { east }) is some(step) {
     if not game.play(step) { panic("the page chose a step that isn't allowed") }
   }
@@ -17,7 +17,8 @@ test "the page plays by the rules until the game is over" (span: Span, number: B
 }
 
 test "with room for only one walker, it sends the heaviest" (skill: Skill) {
-  expect choose(Game(ice_of([3], [[0, 2, 1]])), skill) == Step { walker: :west_hauler, to: 2 }
+  expect choose(Game(ice_of([3], [[0, 2, 1]]), opener: :west), skill)
+    == Step { walker: :west_hauler, to: 2 }
 }
 
 test "it takes the slab that the other side's Hauler needs" {
@@ -48,7 +49,7 @@ test "its search finds as good a step as one that skips nothing" (
   seed: u16,
 ) {
   set_time_limit(120s)
-  var game = Game(build(:narrows, number)), rng = random.new(seed)
+  var game = Game(build(:narrows, number), opener: :west), rng = random.new(seed)
   for _ in 0..rng.below(12) {
     if rng.choice(game.steps()) is some(step) { expect game.play(step) }
   }

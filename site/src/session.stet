@@ -40,9 +40,6 @@ pub var contest = reopen(@opened)
 pub live story = @contest.story()
 pub live setup = @story.setup
 
-// Who went first when the game was set out, which isn't who opens a return leg.
-pub live opener = @contest.first_leg.opener
-
 // It's settled by a match's last step, and saved, since the record may change afterward.
 pub var receipt: Receipt? = @opened.two_legs?.receipt
 
@@ -150,7 +147,8 @@ fn save() {
 fn handed_over() -> Saved? { json.try_decode<Saved>(try handover.get()) }
 
 fn to_save() -> Saved {
-  first = Saved { setup: @setup, opener: @opener, steps: @contest.first_leg.steps() }
+  first_leg = @contest.first_leg
+  first = Saved { setup: first_leg.setup, opener: first_leg.opener, steps: first_leg.steps() }
   if @contest.kind == :one_crossing { return first }
   return_steps = @contest.return_leg.map(leg => leg.steps())
   Saved {

@@ -133,7 +133,7 @@ fn act_out(act: Act, tab: BrowserTab, edit told: Story, edit rng: Rng) {
     :reload => tab.reload()
     :new_crossing => {
       (span, number) = (Span.all[rng.below(3)], rng.between(1, 9999))
-      told = Story(Setup { span, number, skill: :wily })
+      told = Story(Setup { span, number, skill: :wily }, opener: :west)
       set_out(tab, Form { span, number, skill: :wily })
     }
   }
@@ -159,7 +159,7 @@ test "the page keeps to its story through any two acts in a row, and a reload" {
   set_time_limit(120s)
   first = each(Act.all)
   tab = open_page()
-  var told = Story(Setup {}), rng = random.new(Int(first))
+  var told = Story(Setup {}, opener: :west), rng = random.new(Int(first))
   for second in Act.all {
     act_out(:step, tab, edit told, edit rng)
     await_reply(tab, edit told)
@@ -188,7 +188,7 @@ test "a reload keeps a tab's game, though another tab has begun a new one" {
 test "whatever two tabs do, each reloads its own game, and a new tab opens the last to change" {
   set_time_limit(120s)
   act = each(Act.all)
-  var rng = random.new(Int(act)), told = Story(Setup {})
+  var rng = random.new(Int(act)), told = Story(Setup {}, opener: :west)
   first = open_page()
   act_out(:step, first, edit told, edit rng)
   await_reply(first, edit told)

@@ -16,7 +16,7 @@ fn is_inside(corners: [Point], point: Point) -> Bool {
 
 test "a bank is its snow and the water's edge beside it, and nothing in the sky is a place" {
   stage = Stage(each(Span.all), each(true, false))
-  game = Story(Setup { span: stage.span }).game()
+  game = Story(Setup { span: stage.span }, opener: :west).game()
   side = each(Side.all)
   snow = shoreline(stage, side)
   (shore, inland) = (stage.ashore(side.home, 0.0, 0.0), stage.ashore(side.home, 20.0, 0.0))

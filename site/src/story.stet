@@ -1,4 +1,5 @@
-// A crossing so far: its setup, and what each step did.
+// A crossing, or one leg of a match, so far: its setup, the side that opened it, and what each step
+// did.
 import json { Json }
 import ./bridge { BridgeNumber, Span, build }
 import ./game { Game, Step }
@@ -26,7 +27,7 @@ spec fn game_after(start: Game, outcomes: [Outcome], step_count: Int) -> Game {
   if step_count == 0 { start } else { outcomes[step_count - 1].after }
 }
 
-pub fn Story.new(setup: Setup, opener: Side = :west) -> Story {
+pub fn Story.new(setup: Setup, opener: Side) -> Story {
   claim result.setup == setup and result.opener == opener and result.outcomes.is_empty()
 
   Story {
@@ -60,7 +61,7 @@ pub fn Story.play(edit self, step: Step) -> Bool {
 }
 
 // Plays the steps in order, as far as the first that isn't allowed.
-pub fn replay(setup: Setup, steps: [Step], opener: Side = :west) -> Story {
+pub fn replay(setup: Setup, steps: [Step], opener: Side) -> Story {
   spec kept = result.outcomes.size
   claim result.setup == setup and result.opener == opener
   claim kept <= steps.size and result.steps() == steps[..kept]

@@ -4,14 +4,14 @@ const east = Step { walker: :east_scout, to: 26 }
 const back = Step { walker: :west_scout, to: 0 }
 
 test "a replay stops at a step that isn't allowed" {
-  expect replay(Setup {}, [west, west, east]).steps() == [west]
-  expect replay(Setup {}, [west, east, back]).steps() == [west, east, back]
+  expect replay(Setup {}, [west, west, east], opener: :west).steps() == [west]
+  expect replay(Setup {}, [west, east, back], opener: :west).steps() == [west, east, back]
 }
 
 test "Undo goes back one of the west's steps at a time, as far as the start" {
-  var story = replay(Setup {}, [west, east, back])
+  var story = replay(Setup {}, [west, east, back], opener: :west)
   expect story.undo() == back and story.steps() == [west, east]
-  expect story.undo() == west and story == Story(Setup {})
+  expect story.undo() == west and story == Story(Setup {}, opener: :west)
   expect story.undo() is none
 }
 

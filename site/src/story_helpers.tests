@@ -32,20 +32,25 @@ pub const first_save: [u8] = embed "golden/first-save.json"
 // bridge, and the page's Scout is stranded on D2.
 pub fn before_the_rescue() -> Story {
   save = json.try_decode<Save>(first_save.utf8_lossy()) else panic("the save can't be read")
-  replay(save.setup, save.steps[..29])
+  replay(save.setup, save.steps[..29], opener: :west)
 }
 
 // The person's Porter and Hauler are on A2, and the page's are on G1 and G3.
 pub fn sharing_a2() -> Story {
-  replay(Setup { number: 95 }, [
-    Step { walker: :west_porter, to: 3 }, Step { walker: :east_hauler, to: 25 },
-    Step { walker: :west_hauler, to: 3 }, Step { walker: :east_porter, to: 23 },
-  ])
+  replay(
+    Setup { number: 95 },
+    [
+      Step { walker: :west_porter, to: 3 }, Step { walker: :east_hauler, to: 25 },
+      Step { walker: :west_hauler, to: 3 }, Step { walker: :east_porter, to: 23 },
+    ],
+    opener: :west,
+  )
 }
 
 // A game in which both sides step at random, `count` times or until it's over.
 pub fn wander(span: Span, number: BridgeNumber, count: Int) -> Story {
-  var told = Story(Setup { span, number, skill: :ruthless }), rng = random.new(number)
+  var told = Story(Setup { span, number, skill: :ruthless }, opener: :west)
+  var rng = random.new(number)
   while told.outcomes.size < count and rng.choice(told.game().steps()) is some(step) {
     expect told.play(step)
   }

@@ -37,7 +37,7 @@ test "a tap previews a step, and a tap on the same step's button takes it" {
 }
 
 test "a refused tap drops the preview, and so does picking a walker" {
-  (told, stage) = (Story(Setup {}), Stage(:strait, true))
+  (told, stage) = (Story(Setup {}, opener: :west), Stage(:strait, true))
   tab = open_phone(save: save_of(told))
   tap_slab(tab, "A3")
   tap_slab(tab, "A4")
@@ -68,7 +68,11 @@ test "beside a touch screen, one click of a mouse still takes a step" {
 
 // The Hauler is on A3, from where it can step to the west bank or to B3.
 fn after_one_step() -> Story {
-  replay(Setup {}, [Step { walker: :west_hauler, to: 4 }, Step { walker: :east_hauler, to: 24 }])
+  replay(
+    Setup {},
+    [Step { walker: :west_hauler, to: 4 }, Step { walker: :east_hauler, to: 24 }],
+    opener: :west,
+  )
 }
 
 test "Undo and a new crossing each drop a tap's preview" {
