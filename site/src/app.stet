@@ -2,6 +2,7 @@ import icons { Icon }
 import widgets/shortcuts { Command }
 import ./board { Board }
 import ./chooser { Chooser }
+import ./copies
 import ./ending { Ending }
 import ./guide { Guide }
 import ./handover
@@ -19,9 +20,9 @@ with Lettering = CanvasLettering {}
 // Besides the code that keeps games, only `record.enter` writes to the browser's storage.
 claim never uses Storage.set except [
   record.enter,
-  session.save,
-  session.keep_the_opened_game,
-  handover.write,
+  copies.save,
+  copies.adopt,
+  handover.replace_entry,
   handover.note_visit,
 ]
 

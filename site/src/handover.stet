@@ -7,6 +7,7 @@ import storage
 
 data Visit is Json { noted: Moment, has_left: Bool }
 
+// Each tab has two entries: "tab/ID/game", and "tab/ID/visit" for when it was last on the game.
 const prefix = "tab/"
 
 // A browser keeps an old visit for less than an hour. Without one, session storage is enough.
@@ -19,14 +20,14 @@ var has_left = false
 live other_visits =
   storage.watch(prefix, on.outside_change: if is_vacant(@tab_id) and not @has_left { note_visit() })
 
-fn read(id: Str, part: Str) -> Text? { Storage.get(:local, "{prefix}{id}/{part}") }
+fn read_entry(id: Str, part: Str) -> Text? { Storage.get(:local, "{prefix}{id}/{part}") }
 
-fn visit_of(id: Str) -> Visit? { json.try_decode<Visit>(try read(id, "visit")) }
+fn visit_of(id: Str) -> Visit? { json.try_decode<Visit>(try read_entry(id, "visit")) }
 
 fn is_vacant(id: Str) -> Bool { visit_of(id)?.has_left == true }
 
 // What can't be replaced is removed, so that it isn't taken for the latest.
-pub fn write(name: Str, text: Str?) {
+pub fn replace_entry(name: Str, text: Str?) {
   claim before Storage.set(_, written, _) { written.starts_with(prefix) }
 
   key = "{prefix}{name}"
@@ -43,16 +44,16 @@ pub fn note_visit() {
   claim before Storage.set(area, written, _) { area == :session or written.starts_with(prefix) }
 
   _ = Storage.set(:session, "tab", @tab_id)
-  write("{@tab_id}/visit", json.encode(Visit { noted: Clock.now(), has_left: @has_left }))
+  replace_entry("{@tab_id}/visit", json.encode(Visit { noted: Clock.now(), has_left: @has_left }))
 }
 
-pub fn put(game: Str) {
+pub fn keep_game(game: Str) {
   note_visit()
-  write("{@tab_id}/game", game)
+  replace_entry("{@tab_id}/game", game)
 }
 
 // The game as it last changed in this tab, unless that couldn't be stored.
-pub fn get() -> Text? { read(@tab_id, "game") }
+pub fn kept_game() -> Text? { read_entry(@tab_id, "game") }
 
 // Nothing says that a tab has closed, so its entries go once they're old.
 task tidy_up {
@@ -61,7 +62,7 @@ task tidy_up {
     name = key.strip_prefix(prefix) else continue
     visit = visit_of(name.cut('/').0)
     if visit is some(last) and Clock.now() - last.noted < kept_for { continue }
-    write(name, none)
+    replace_entry(name, none)
   }
 }
 

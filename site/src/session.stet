@@ -1,47 +1,31 @@
 // The game that's being played, and whose move it is. The person leads the west.
-import json { Json }
-import storage
 import ./bridge { BridgeNumber }
-import ./contest { Contest, Kind, replay_crossing, replay_match }
+import ./contest { Contest, Kind }
+import ./copies
 import ./game { Step }
-import ./handover
 import ./motion { Motion }
 import ./outcome { Outcome, outcome_of }
 import ./record { Receipt }
 import ./rival
+import ./saves { Saved }
 import ./sound
 import ./story { Setup }
 import ./walkers { Side, Walker }
 import ./web { Place, east_bank }
 import ./words
 
-// Only the steps are saved, and they're played again by the rules when the page opens.
-data Saved is Json {
-  setup: Setup = Setup {},
-  opener: Side = :west,
-  steps: List<Step> = [],
-  two_legs: SavedMatch? = none,
-}
-
-// What a match saves besides its first leg.
-data SavedMatch is Json { return_steps: List<Step>?, is_practice: Bool, receipt: Receipt? = none }
-
 // It's `stopped` from when the page can move again until the person's next step.
 pub type Finishing = off | under_way | stopped
 
 const thinking_time = 150ms
 
-// Each tab keeps its own game, and a new tab opens the one that changed last.
-live own_save = storage.slot("own-crossing", Saved {}, area: :session)
-live latest_save = storage.slot("crossing", Saved {})
-var opened = handed_over() else @own_save.found else @latest_save.value
-
-pub var contest = reopen(@opened)
+var opened = copies.to_open()
+pub var contest = @opened.contest()
 pub live story = @contest.story()
 pub live setup = @story.setup
 
 // It's settled by a match's last step, and saved, since the record may change afterward.
-pub var receipt: Receipt? = @opened.two_legs?.receipt
+pub var receipt: Receipt? = @opened.receipt()
 
 // The answer to something that the person tried, such as a step onto thin ice.
 pub var notice = ""
@@ -128,7 +112,7 @@ fn note_rewind() {
 }
 
 fn note_change() {
-  save()
+  copies.save(as_saved())
   clear_status()
 }
 
@@ -138,38 +122,11 @@ fn clear_status() {
   look_away()
 }
 
-fn save() {
-  @own_save.set(to_save())
-  @latest_save.set(to_save())
-  handover.put(json.encode(to_save()))
-}
-
-fn handed_over() -> Saved? { json.try_decode<Saved>(try handover.get()) }
-
-fn to_save() -> Saved {
-  first_leg = @contest.first_leg
-  first = Saved { setup: first_leg.setup, opener: first_leg.opener, steps: first_leg.steps() }
-  if @contest.kind == :one_crossing { return first }
-  return_steps = @contest.return_leg.map(leg => leg.steps())
-  Saved {
-    ..first,
-    two_legs: SavedMatch { return_steps, is_practice: @contest.is_practice, receipt: @receipt },
-  }
-}
-
-fn reopen(found: Saved) -> Contest {
-  rest = found.two_legs else return replay_crossing(found.setup, found.steps, opener: found.opener)
-  replay_match(found.setup, found.steps, rest.return_steps, rest.is_practice, opener: found.opener)
-}
-
-// Another tab may replace the latest save before anything has changed in this one.
-fn keep_the_opened_game() {
-  if @own_save.found != to_save() { @own_save.set(to_save()) }
-}
+fn as_saved() -> Saved { Saved.of(@contest, @receipt) }
 
 // Back and Forward can wake a page as it was left, though the tab has played on in another visit.
 task follow_the_tab {
-  keep_the_opened_game()
+  copies.adopt(as_saved())
   loop {
     await Window.wait_for(["pageshow"])
     catch_up()
@@ -178,21 +135,17 @@ task follow_the_tab {
 
 fn catch_up() {
   // It counts no result, and leaves alone the game that a new tab would open.
-  claim never uses Storage.set except [keep_the_opened_game]
+  claim never uses Storage.set except [copies.adopt]
 
-  @own_save.read_again()
-
-  // After a save that failed, what's in session storage is older than what's on the page.
-  own: Saved? = if @own_save.has_failed { none } else { @own_save.found }
-  latest = handed_over() else own else return
-  if latest == to_save() { return }
-  @contest = reopen(latest)
-  @receipt = latest.two_legs?.receipt
+  latest = copies.to_wake_to() else return
+  if latest == as_saved() { return }
+  @contest = latest.contest()
+  @receipt = latest.receipt()
   @preferred = :west_hauler
   @finishing = :off
   play_out.stop()
   clear_status()
-  keep_the_opened_game()
+  copies.adopt(as_saved())
 }
 
 pub fn choose(walker: Walker) {
@@ -231,7 +184,7 @@ pub fn give_hint() {
   if not @is_your_move { return }
   was_practice = @contest.is_practice
   step = @contest.hint() else return
-  if @contest.is_practice != was_practice { save() }
+  if @contest.is_practice != was_practice { copies.save(as_saved()) }
   choose(step.walker)
   @hint = step
 }
