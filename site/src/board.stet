@@ -2,6 +2,7 @@
 import browser
 import ./picture
 import ./presses
+import ./previews
 import ./scene { Scene }
 import ./session
 import ./spots { Target, target_at }
@@ -88,7 +89,7 @@ pub view Board() {
   // The buttons below the canvas do all of this for the keyboard.
   <div
     role="presentation"
-    class.pointing={@is_on_walker or session.pointed_choice is not none}
+    class.pointing={@is_on_walker or previews.pointed_among(session.choices) is not none}
     on.mousedown={presses.hold_focus(event)}
     on.click={pick_or_step(event)}
     on.pointermove={hover(event)}

@@ -1,4 +1,3 @@
-// "Finish for me" plays the person's side, but only while the page can't move.
 import random
 import test_tabs { css, wait }
 import ./bridge { BridgeNumber }

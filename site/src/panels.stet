@@ -1,7 +1,9 @@
 // The controls and the log below the canvas. The whole game can be played from here.
 import browser
+import ./finishing
 import ./outcome { Outcome }
 import ./presses
+import ./previews
 import ./record
 import ./rival { Skill }
 import ./session
@@ -43,15 +45,15 @@ view Badge(walker: Walker) {
 
 fn prompt() -> Text {
   if session.preview is some(outcome) {
-    lead = if outcome.step == session.hint { "Hint" } else { "If you go there" }
-    close = if outcome.step == session.tapped { " Tap again to go." } else { "" }
+    lead = if outcome.step == previews.hint { "Hint" } else { "If you go there" }
+    close = if outcome.step == previews.tapped { " Tap again to go." } else { "" }
     return "{lead}: {words.describe(session.setup.span, outcome)}{close}"
   }
 
-  if not session.notice.is_empty() { return session.notice }
+  if not previews.notice.is_empty() { return previews.notice }
   if session.story.outcomes.last() is some(outcome) {
     last_step = words.describe(session.setup.span, outcome)
-    if session.finishing == :stopped and session.is_your_move {
+    if finishing.has_stopped and session.is_your_move {
       return "{last_step} Finishing stopped, because the page could move again."
     }
 
@@ -90,7 +92,7 @@ pub view Turn() {
     <div class="choices">
       for choice in session.choices key choice.step.to { <Choice outcome={choice}/> }
       if session.can_finish {
-        <button class="ghost small finish" on.click={session.finish()}>"Finish for me"</button>
+        <button class="ghost small finish" on.click={finishing.start()}>"Finish for me"</button>
       }
     </div>
     // This comes last, so that a long preview can't push a button from under the pointer.
@@ -106,8 +108,8 @@ view Choice(outcome: Outcome) {
     on.click={presses.click(event, outcome.step.to)}
     on.pointerenter={presses.point_at(event, outcome.step.to)}
     on.pointerleave={presses.point_at(event, none)}
-    on.focus={session.focus_on(outcome.step.to)}
-    on.blur={session.focus_on(none)}
+    on.focus={previews.focus_on(outcome.step.to)}
+    on.blur={previews.focus_on(none)}
   >
     "To {words.place_name(session.setup.span, outcome.step.to)}"
   </button>

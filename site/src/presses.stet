@@ -1,5 +1,6 @@
 // Tells a finger from the mouse and the keys, for the canvas and the step buttons alike.
 import browser
+import ./previews
 import ./session
 import ./web { Place }
 
@@ -17,7 +18,7 @@ pub fn begin(event: PointerEvent) { @is_finger = event.touch }
 pub fn point_at(event: PointerEvent, place: Place?) {
   if event.touch { return }
   @least_page_height = window.scroll_y + F64(window.inner_height)
-  session.point_at(place)
+  previews.point_at(place)
 }
 
 pub fn hold_focus(event: PointerEvent) {

@@ -1,4 +1,3 @@
-// The keys, the pointer and a hint can each ask for a preview, and there's room for only one.
 import test_tabs { BrowserTab, css }
 import ./page_helpers { hover_at, open_page, picked, prompt, resume }
 import ./stage { Point }

@@ -1,10 +1,13 @@
-// The game that's being played, and whose move it is. The person leads the west.
+// The game that's being played, whose move it is, and each thing that changes it. The person leads
+// the west.
 import ./bridge { BridgeNumber }
 import ./contest { Contest, Kind }
 import ./copies
+import ./finishing
 import ./game { Step }
 import ./motion { Motion }
 import ./outcome { Outcome, outcome_of }
+import ./previews
 import ./record { Receipt }
 import ./rival
 import ./saves { Saved }
@@ -14,29 +17,21 @@ import ./walkers { Side, Walker }
 import ./web { Place, east_bank }
 import ./words
 
-// It's `stopped` from when the page can move again until the person's next step.
-pub type Finishing = off | under_way | stopped
-
 const thinking_time = 150ms
+const picked_at_first = Walker.west_hauler
 
 var opened = copies.to_open()
 pub var contest = @opened.contest()
-pub live story = @contest.story()
-pub live setup = @story.setup
 
 // It's settled by a match's last step, and saved, since the record may change afterward.
 pub var receipt: Receipt? = @opened.receipt()
 
-// The answer to something that the person tried, such as a step onto thin ice.
-pub var notice = ""
-var preferred = Walker.west_hauler
-var pointed: Place? = none
-var focused: Place? = none
-pub var tapped: Step? = none
-pub var hint: Step? = none
-pub var finishing = Finishing.off
+var preferred = picked_at_first
 var step_began = Clock.monotonic()
 
+// In a match, these are the current leg's.
+pub live story = @contest.story()
+pub live setup = @story.setup
 pub live game = @story.game()
 
 // A side's turn lasts until its step has played out.
@@ -46,11 +41,10 @@ pub live turn: Side? = if play_out.running {
   @game.turn()
 }
 
-live is_finishing = @finishing == :under_way
-pub live is_your_move = @turn == Side.west and not play_out.running and not @is_finishing
+pub live is_your_move = @turn == Side.west and not play_out.running and not finishing.is_under_way
 pub live is_over = @turn is none
-
 pub live can_undo = @contest.can_undo()
+pub live can_finish = @is_your_move and finishing.is_possible(@game)
 
 // When the walker who was chosen can't go on, the heaviest one who can takes over.
 pub live chosen: Walker = if @game.status(@preferred) == :walking {
@@ -70,59 +64,40 @@ pub live choices: List<Outcome> = if @is_your_move {
   []
 }
 
-pub live pointed_choice: Outcome? = @choices.first_where(choice => choice.step.to == @pointed)
+pub live preview: Outcome? = previews.shown_among(@choices)
 
-pub live preview: Outcome? = @pointed_choice
-  else @choices.first_where(choice => choice.step.to == @focused)
-  else @choices.first_where(choice => choice.step == @tapped)
-  else @choices.first_where(choice => choice.step == @hint)
+fn as_saved() -> Saved { Saved.of(@contest, @receipt) }
+fn save() { copies.save(as_saved()) }
 
-// Once the page can't move, the person may leave the rest of the walk to it.
-pub live can_finish = @is_your_move and not @game.can_move(:east)
+// This is all that's reset when the position changes by anything but a step.
+fn start_afresh(picked: Walker) {
+  @preferred = picked
+  play_out.stop()
+  finishing.cancel()
+  previews.clear()
+}
 
 pub fn random_number() -> BridgeNumber { 1 + Random.below(9999) }
 
-pub fn begin(next: Setup, kind: Kind, first: Side) {
-  @contest = Contest(next, kind, opener: first)
+pub fn begin(next: Setup, kind: Kind, opener: Side) {
+  @contest = Contest(next, kind, opener: opener)
   @receipt = none
-  note_fresh_ice()
+  start_afresh(picked_at_first)
+  save()
 }
 
 pub fn begin_return_leg() {
   @contest.begin_return_leg()
-  note_fresh_ice()
-}
-
-fn note_fresh_ice() {
-  @preferred = :west_hauler
-  note_rewind()
+  start_afresh(picked_at_first)
+  save()
 }
 
 // Takes back the person's last step, and all that the page has done since.
 pub fn undo() {
   undone = @contest.undo() else return
-  @preferred = undone.walker
-  note_rewind()
+  start_afresh(undone.walker)
+  save()
 }
-
-fn note_rewind() {
-  play_out.stop()
-  @finishing = :off
-  note_change()
-}
-
-fn note_change() {
-  copies.save(as_saved())
-  clear_status()
-}
-
-fn clear_status() {
-  @hint = none
-  @notice = ""
-  look_away()
-}
-
-fn as_saved() -> Saved { Saved.of(@contest, @receipt) }
 
 // Back and Forward can wake a page as it was left, though the tab has played on in another visit.
 task follow_the_tab {
@@ -141,64 +116,34 @@ fn catch_up() {
   if latest == as_saved() { return }
   @contest = latest.contest()
   @receipt = latest.receipt()
-  @preferred = :west_hauler
-  @finishing = :off
-  play_out.stop()
-  clear_status()
+  start_afresh(picked_at_first)
   copies.adopt(as_saved())
 }
 
 pub fn choose(walker: Walker) {
   if @game.status(walker) == :walking {
     @preferred = walker
-    @notice = ""
+    previews.drop_notice()
   } else {
-    explain(words.why_idle(@game, walker))
+    previews.explain(words.why_idle(@game, walker))
   }
 
-  look_away()
-}
-
-// A hint or a tap's preview would be shown in place of the notice, so they go.
-fn explain(reason: Str) {
-  @notice = reason
-  @tapped = none
-  @hint = none
-}
-
-pub fn point_at(place: Place?) { @pointed = place }
-
-// The keys take over from a pointer that's at rest.
-pub fn focus_on(place: Place?) {
-  @focused = place
-  if place is not none and place != @pointed { @pointed = none }
-}
-
-fn look_away() {
-  @pointed = none
-  @focused = none
-  @tapped = none
+  previews.look_away()
 }
 
 pub fn give_hint() {
   if not @is_your_move { return }
   was_practice = @contest.is_practice
   step = @contest.hint() else return
-  if @contest.is_practice != was_practice { copies.save(as_saved()) }
+  if @contest.is_practice != was_practice { save() }
   choose(step.walker)
-  @hint = step
+  previews.show_hint(step)
 }
-
-pub fn finish() { @finishing = :under_way }
 
 pub fn step_to(to: Place) {
   if not @is_your_move { return }
   step = Step { walker: @chosen, to }
-  if @game.allows(step) {
-    take_step(step)
-  } else {
-    explain(words.refusal(@setup.span, @game, step))
-  }
+  if @game.allows(step) { take_step(step) } else { refuse(step) }
 }
 
 // A tap takes the step that's previewed, and only previews any other.
@@ -212,17 +157,19 @@ pub fn tap(to: Place) {
     return
   }
 
-  look_away()
-  if @game.allows(step) { @tapped = step } else { explain(words.refusal(@setup.span, @game, step)) }
+  previews.look_away()
+  if @game.allows(step) { previews.show_tap(step) } else { refuse(step) }
 }
+
+fn refuse(step: Step) { previews.explain(words.refusal(@setup.span, @game, step)) }
 
 fn take_step(step: Step) {
   if not @contest.play(step) { panic("the step isn't allowed") }
   if @contest.is_decided() { @receipt = record.enter(@contest) }
   outcome = @story.outcomes[@story.outcomes.size - 1]
-  if @finishing == :stopped and step.walker.side == :west { @finishing = :off }
-  if @is_finishing and outcome.after.can_move(:east) { @finishing = :stopped }
-  note_change()
+  finishing.note_step(outcome)
+  previews.clear()
+  save()
   sound.accompany(outcome)
   play_out(outcome)
 }
@@ -241,7 +188,8 @@ pub fn current_motion() -> Motion? {
 }
 
 task play_for_the_page {
-  run while (@turn == Side.east or (@is_finishing and not @is_over)) and not play_out.running
+  run while (@turn == Side.east or (finishing.is_under_way and not @is_over))
+    and not play_out.running
 
   await sleep(thinking_time)
   if rival.play_on(@game, @setup.skill) is some(step) { take_step(step) }
