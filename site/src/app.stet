@@ -10,6 +10,7 @@ import ./panels { Logbook, Party, Record, Turn }
 import ./pen { CanvasLettering, Lettering }
 import ./presses
 import ./record
+import ./scrolling
 import ./session
 import ./sound
 import ./walkers { Walker }
@@ -60,7 +61,7 @@ fn focus_next_step() {
 
 view Page() {
   <main
-    style.min-height="{presses.least_page_height}px"
+    style.min-height="{scrolling.least_page_height}px"
     on.keydown={if @listener.press(event, commands) is some(shortcut) { run(shortcut) }}
     on.pointerdown={presses.begin(event)}
   >

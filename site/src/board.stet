@@ -1,4 +1,4 @@
-// The canvas, and what pointing at it does.
+// The canvas, and what's under the pointer on it.
 import browser
 import ./picture
 import ./presses
@@ -60,23 +60,6 @@ fn target_of(event: PointerEvent) -> Target? {
   target_at(@stage, session.game, Point(event.x * scale, event.y * scale))
 }
 
-// The browser reports a click wherever on the canvas a press began and ended. It counts only if all
-// of its events were on the same thing.
-var pressed: Target? = none
-
-fn follow_press(event: PointerEvent) {
-  if target_of(event) != @pressed { @pressed = none }
-}
-
-fn pick_or_step(event: PointerEvent) {
-  follow_press(event)
-  match @pressed {
-    some(:walker(walker)) => session.choose(walker)
-    some(:place(place)) => presses.click(event, place)
-    none => {}
-  }
-}
-
 pub view Board() {
   var is_on_walker = false
 
@@ -86,24 +69,26 @@ pub view Board() {
     presses.point_at(event, if target is some(:place(place)) { place } else { none })
   }
 
-  // The buttons below the canvas do all of this for the keyboard.
+  // It takes two elements. An image isn't a control, so the click goes on the div, and the buttons
+  // below do the same for the keyboard. But the div can't have on.pointerdown as well as
+  // on.pointermove, or it would capture the pointer.
   <div
     role="presentation"
     class.pointing={@is_on_walker or previews.pointed_among(session.choices) is not none}
     on.mousedown={presses.hold_focus(event)}
-    on.click={pick_or_step(event)}
+    on.click={presses.click_picture(event, target_of(event))}
     on.pointermove={hover(event)}
     on.pointerleave={presses.point_at(event, none)}
   >
-    // On the div, on.pointerdown would capture the pointer.
+    // While another mouse button is held, a press sends on.mousedown and no on.pointerdown.
     <canvas
       role="img"
       aria-label="The ice bridge. {words.survey(session.setup.span, session.game)}"
       style.aspect-ratio="{@stage.width()} / {@stage.height()}"
       on.mount={await animate(element)}
-      on.pointerdown={@pressed = target_of(event)}
-      on.mousedown={follow_press(event)}
-      on.pointerup={follow_press(event)}
+      on.pointerdown={presses.begin_in_picture(target_of(event))}
+      on.mousedown={presses.go_on_in_picture(target_of(event))}
+      on.pointerup={presses.go_on_in_picture(target_of(event))}
     ></canvas>
   </div>
 }

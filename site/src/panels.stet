@@ -105,7 +105,7 @@ view Choice(outcome: Outcome) {
     class="small choice"
     class.costly={outcome.is_costly()}
     on.mousedown={presses.hold_focus(event)}
-    on.click={presses.click(event, outcome.step.to)}
+    on.click={presses.click_place(event, outcome.step.to)}
     on.pointerenter={presses.point_at(event, outcome.step.to)}
     on.pointerleave={presses.point_at(event, none)}
     on.focus={previews.focus_on(outcome.step.to)}
