@@ -13,6 +13,7 @@ import ./record
 import ./scrolling
 import ./session
 import ./sound
+import ./step_buttons
 import ./walkers { Walker }
 import ./words
 
@@ -45,18 +46,11 @@ var listener = shortcuts.Listener()
 fn run(shortcut: Shortcut) {
   match shortcut {
     :pick(walker) => session.choose(walker)
-    :next_step => focus_next_step()
+    :next_step => step_buttons.focus_next()
     :hint => session.give_hint()
     :undo => session.undo()
     :new_crossing => @is_choosing = true
   }
-}
-
-fn focus_next_step() {
-  buttons = Window.find(".choice", "")
-  if buttons.is_empty() { return }
-  focused = buttons.find_where(((_, has_focus)) => has_focus) else -1
-  Window.focus_match(".choice", (focused + 1) % buttons.size)
 }
 
 view Page() {

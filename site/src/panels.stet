@@ -1,12 +1,10 @@
 // The controls and the log below the canvas. The whole game can be played from here.
-import browser
 import ./finishing
-import ./outcome { Outcome }
-import ./presses
 import ./previews
 import ./record
 import ./rival { Skill }
 import ./session
+import ./step_buttons { StepButton }
 import ./walkers { Side, Walker }
 import ./words
 
@@ -71,26 +69,11 @@ fn heading() -> Text {
   }
 }
 
-// Enter takes the step whose button has the focus, so that has to be the step that's shown.
-task keep_focus_with_preview {
-  restart on session.preview?.step
-
-  await next_draw()
-  if not Window.find(".choice", "").any(((_, has_focus)) => has_focus) { return }
-  selector = match session.choices.find_where(choice => choice.step == session.preview?.step) {
-    some(shown) => ".choice:nth-child({shown + 1})"
-    none => ".turn"
-  }
-
-  // It may be the mouse that changed the preview, so the page has to stay where it is.
-  if document.query_selector(selector) is some(next) { next.focus(prevent_scroll: true) }
-}
-
 pub view Turn() {
   <section class="turn" tabindex="-1">
     <h2>{heading()}</h2>
     <div class="choices">
-      for choice in session.choices key choice.step.to { <Choice outcome={choice}/> }
+      for choice in session.choices key choice.step.to { <StepButton outcome={choice}/> }
       if session.can_finish {
         <button class="ghost small finish" on.click={finishing.start()}>"Finish for me"</button>
       }
@@ -98,21 +81,6 @@ pub view Turn() {
     // This comes last, so that a long preview can't push a button from under the pointer.
     <p class="prompt" role="status">{prompt()}</p>
   </section>
-}
-
-view Choice(outcome: Outcome) {
-  <button
-    class="small choice"
-    class.costly={outcome.is_costly()}
-    on.mousedown={presses.hold_focus(event)}
-    on.click={presses.click_place(event, outcome.step.to)}
-    on.pointerenter={presses.point_at(event, outcome.step.to)}
-    on.pointerleave={presses.point_at(event, none)}
-    on.focus={previews.focus_on(outcome.step.to)}
-    on.blur={previews.focus_on(none)}
-  >
-    "To {words.place_name(session.setup.span, outcome.step.to)}"
-  </button>
 }
 
 pub view Record() {
