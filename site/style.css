@@ -1,3 +1,7 @@
+/* Each part of the page has its rules, and then those for a phone, which is a window up to 700px
+   wide. board.stet turns the picture upright at the same width. On a phone, the tools, the whole
+   picture, the steps and the status line share the first screen. */
+
 @import "stet/look";
 
 @palette { color: #58c4e8 }
@@ -11,10 +15,20 @@
   --muted: light-dark(white, #14253f);
   --accent: light-dark(white, #1b3050);
   --border: #22385a;
+  --text-soft: #c9dcf0;
+  --text-dim: #a5bad3;
   --west: #ff9d42;
   --east: #b592ff;
   --font-heading: "Iowan Old Style", Palatino, Georgia, serif;
 }
+
+h2 { margin: 0; font-size: 1.1rem }
+p { margin: 0 }
+
+.west { --side: var(--west) }
+.east { --side: var(--east) }
+
+/* The page. */
 
 /* The width is limited by the height too, so that the bridge and its controls share one screen. */
 main {
@@ -31,24 +45,62 @@ main {
   touch-action: manipulation;
 }
 
-h1 { margin: 0; font-size: 1.6rem; color: #e6f6ff }
+.controls > section, .notes > section { padding: 10px 14px; border-radius: 14px; background: var(--card) }
 
+/* A row of buttons, on a card or in the turn. */
+.choices { display: flex; flex-wrap: wrap; align-items: center; justify-content: center; gap: 6px; min-height: 2rem }
+
+@media (max-width: 700px) {
+  main { gap: 4px; max-width: 480px; padding: 4px 4px 48px }
+}
+
+/* The masthead, and a match's line. */
+
+.masthead { display: flex; flex-wrap: wrap; align-items: baseline; gap: 2px 16px }
+h1 { margin: 0; font-size: 1.6rem; color: #e6f6ff }
+.setup { color: var(--text-dim) }
+.tools { display: flex; flex-wrap: wrap; align-self: center; gap: 4px; margin-left: auto }
+.standing { margin: -8px 0 -4px; font-weight: 600; color: var(--text-soft) }
+
+@media (max-width: 700px) {
+  /* The title keeps to one line in any font, since a second would push the status line down. */
+  h1 { overflow: hidden; font-size: 0.875rem; text-overflow: ellipsis; white-space: nowrap }
+  .masthead { display: grid; grid-template-columns: minmax(0, 1fr) auto; gap: 0 4px; padding-left: 4px }
+  .setup { grid-row: 2; font-size: 0.7rem; line-height: 1.1 }
+  .tools { grid-area: 1 / 2 / 3; flex-wrap: nowrap; gap: 0 }
+  .tools button { flex-direction: column; gap: 0; min-width: 36px; height: 42px; padding: 0 4px; font-size: 0.7rem }
+
+  /* A match's line takes most of its room from the gaps above the picture. */
+  main:has(.standing) { padding-top: 1px }
+  .standing { margin: -5px 0 -3px; padding-left: 4px; font-size: 0.75rem; line-height: 0.875rem }
+}
+
+/* The picture. */
+
+.board { position: relative; container-type: inline-size; -webkit-tap-highlight-color: transparent }
 canvas { display: block; width: 100%; border-radius: 14px }
 .pointing { cursor: pointer }
 
-h2 { margin: 0; font-size: 1.1rem }
-p { margin: 0 }
+/* The picture gets the height that the rest of the first screen leaves, at the usual text size. */
+@media (max-width: 700px) {
+  .board {
+    /* The page's padding (4), the masthead (42), a gap (4), and 2 to spare. */
+    --above: 52px;
 
-.west { --side: var(--west) }
-.east { --side: var(--east) }
+    /* A gap (4), and the turn: its heading (30), its buttons (36), three lines of the status line
+       (60), and its padding and gaps (8). */
+    --below: 138px;
 
-.masthead { display: flex; flex-wrap: wrap; align-items: baseline; gap: 2px 16px }
-.setup { color: #a5bad3 }
-.tools { display: flex; flex-wrap: wrap; align-self: center; gap: 4px; margin-left: auto }
+    /* The upright stage is 560 by 720. */
+    width: min(100%, max(280px, (100svh - var(--above) - var(--below)) * 560 / 720));
+    justify-self: center;
+  }
 
-.standing { margin: -8px 0 -4px; font-weight: 600; color: #c9dcf0 }
+  /* The page's padding (1), the masthead (42), and a match's line (14), which fills its gaps. */
+  main:has(.standing) .board { --above: 57px }
+}
 
-.board { position: relative; container-type: inline-size; -webkit-tap-highlight-color: transparent }
+/* The card at the end of a crossing or a leg. */
 
 .ending {
   margin-top: 12px;
@@ -64,7 +116,7 @@ p { margin: 0 }
 /* A match's last card says more, so its buttons go beside its words to keep it as short. */
 .decided { display: flex; align-items: center; justify-content: center; gap: 24px; padding-block: 6px; text-align: left }
 .decided h2 { margin: 0; font-size: 1.4rem }
-.decided p { line-height: 1.3; color: #c9dcf0 }
+.decided p { line-height: 1.3; color: var(--text-soft) }
 .decided .choices { display: grid; flex: none; gap: 4px }
 
 /* A card is below the picture, unless the picture's sky is tall enough to hold it. */
@@ -72,10 +124,34 @@ p { margin: 0 }
   .ending { position: absolute; inset: 10px 0 auto; width: fit-content; margin: auto; box-shadow: 0 0 48px #6dffbe40 }
 }
 
-/* The parties, and whose turn it is. */
+@media (max-width: 700px) {
+  .ending { margin-top: 4px; padding: 2px 0 4px }
+  .ending h2 { margin-bottom: 2px; font-size: 1.1rem }
+  .decided { justify-content: space-between; gap: 4px; margin-top: 2px; padding: 1px 4px 1px 8px }
+  .decided h2 { margin: 0; font-size: 0.85rem }
+  .decided p { font-size: 0.72rem; line-height: 1.15 }
+  .decided .choices { gap: 2px }
+  .decided button { height: 32px; min-height: 0; padding-inline: 5px; font-size: 0.72rem }
+}
 
-.controls { display: grid; grid-template-columns: 19rem 1fr 19rem; gap: 12px }
-.controls > section, .notes > section { padding: 10px 14px; border-radius: 14px; background: var(--card) }
+/* The controls. The parties are below the turn, or on either side of it if there's room. */
+
+.controls { display: grid; grid-template-columns: 1fr 1fr; gap: 12px }
+.controls > .turn { grid-area: 1 / 1 / 2 / -1 }
+
+/* The parties grow with the text, so it takes room both in pixels and in rems. */
+@media (width > 960px) {
+  @container (width > 57rem) {
+    .controls { grid-template-columns: 19rem 1fr 19rem }
+    .controls > .turn { grid-area: auto }
+  }
+}
+
+@media (max-width: 700px) {
+  .controls { grid-template-columns: minmax(0, 1fr); gap: 4px }
+}
+
+/* The parties. */
 
 /* Where the parties are below the status line, the browser would scroll to hold them still as a
    preview grows. */
@@ -83,7 +159,7 @@ p { margin: 0 }
 
 .party header { display: flex; align-items: baseline; justify-content: space-between }
 .party h2 { color: var(--side) }
-.party header p { font-size: 0.8rem; color: #a5bad3 }
+.party header p { font-size: 0.8rem; color: var(--text-dim) }
 .score { font-size: 1.5rem; color: var(--foreground) }
 
 .walkers { display: grid; grid-template-columns: repeat(3, 1fr); gap: 6px; margin-top: 4px }
@@ -99,7 +175,7 @@ p { margin: 0 }
   line-height: 1.35;
 }
 
-.walker small { color: #a5bad3 }
+.walker small { color: var(--text-dim) }
 .walker[aria-pressed="true"] { border-color: var(--side); background: #ff9d4220 }
 .walker.stranded .weight { background: #7c8aa0 }
 .walker.stranded small { color: #ff8d96 }
@@ -115,65 +191,15 @@ p { margin: 0 }
   text-align: center;
 }
 
+/* The turn: its heading, the step buttons and the status line. */
+
 .turn { display: grid; align-content: start; gap: 6px; outline: none; text-align: center }
-.prompt { min-height: 3lh; color: #c9dcf0 }
-.choices { display: flex; flex-wrap: wrap; align-items: center; justify-content: center; gap: 6px; min-height: 2rem }
+.prompt { min-height: 3lh; color: var(--text-soft) }
 .choice { border: 1px solid var(--west) }
 .choice:active { transform: none; scale: none }
 .choice.costly { border: 1px dashed #ff5d6c }
 
-/* The record, the logbook and the rules. */
-
-.notes { display: grid; grid-template: auto 1fr / 1fr 1fr; gap: 12px; color: #c9dcf0 }
-.notes h2 { margin: 4px 0 8px }
-.record ul { margin: 0; padding: 0; list-style: none }
-.logbook ol { max-height: 22rem; margin: 0; padding-left: 2.2rem; overflow-y: auto }
-.guide { grid-area: 1 / 2 / 3 }
-.guide ul { display: grid; gap: 6px; margin: 0 0 8px; padding-left: 1.1rem }
-.guide b { color: var(--foreground) }
-.logbook li::marker { color: var(--side); font-weight: 700 }
-
-@media (max-width: 960px) {
-  .controls { grid-template-columns: 1fr 1fr }
-  .turn { grid-area: 1 / 1 / 2 / -1 }
-}
-
-/* The parties grow with the text, so large text needs the same in a wider window. */
-@container (max-width: 57rem) {
-  .controls { grid-template-columns: 1fr 1fr }
-  .turn { grid-area: 1 / 1 / 2 / -1 }
-}
-
-/* On a phone, the tools, the whole picture, the steps and the status line share the first screen. */
 @media (max-width: 700px) {
-  main { gap: 4px; max-width: 480px; padding: 4px 4px 48px }
-
-  /* The title keeps to one line in any font, since a second would push the status line down. */
-  h1 { overflow: hidden; font-size: 0.875rem; text-overflow: ellipsis; white-space: nowrap }
-  .masthead { display: grid; grid-template-columns: minmax(0, 1fr) auto; gap: 0 4px; padding-left: 4px }
-  .setup { grid-row: 2; font-size: 0.7rem; line-height: 1.1 }
-  .tools { grid-area: 1 / 2 / 3; flex-wrap: nowrap; gap: 0 }
-  .tools button { flex-direction: column; gap: 0; min-width: 36px; height: 42px; padding: 0 4px; font-size: 0.7rem }
-
-  /* A match's line takes most of its room from the gaps above the picture. */
-  main:has(.standing) { --others: 195px; padding-top: 1px }
-  .standing { margin: -5px 0 -3px; padding-left: 4px; font-size: 0.75rem; line-height: 0.875rem }
-
-  /* --others is the height that the others need, and 560 by 720 is the upright stage. */
-  .board { justify-self: center; width: min(100%, max(280px, (100svh - var(--others, 190px)) * 560 / 720)) }
-
-  /* The result takes the place of the turn's heading and buttons. */
-  .ending { margin-top: 4px; padding: 2px 0 4px }
-  .ending h2 { margin-bottom: 2px; font-size: 1.1rem }
-  .decided { justify-content: space-between; gap: 4px; margin-top: 2px; padding: 1px 4px 1px 8px }
-  .decided h2 { margin: 0; font-size: 0.85rem }
-  .decided p { font-size: 0.72rem; line-height: 1.15 }
-  .decided .choices { gap: 2px }
-  .decided button { height: 32px; min-height: 0; padding-inline: 5px; font-size: 0.72rem }
-  main:has(.ending) .turn > :not(.prompt) { display: none }
-
-  .controls, .notes { grid-template: none / minmax(0, 1fr); gap: 4px }
-  .guide { grid-area: auto }
   .controls > .turn { position: relative; gap: 2px; padding: 2px 6px }
   .turn h2 { font-size: 1rem; line-height: 30px }
   .turn .choices { gap: 4px; min-height: 36px }
@@ -186,6 +212,29 @@ p { margin: 0 }
     .finish { position: static }
   }
 
+  /* A card takes the place of the heading and the buttons. */
+  main:has(.ending) .turn > :not(.prompt) { display: none }
+}
+
+/* The record, the logbook and the rules. */
+
+.notes { display: grid; grid-template: auto 1fr / 1fr 1fr; gap: 12px; color: var(--text-soft) }
+.notes h2 { margin: 4px 0 8px }
+.record ul { margin: 0; padding: 0; list-style: none }
+.logbook ol { max-height: 22rem; margin: 0; padding-left: 2.2rem; overflow-y: auto }
+.guide { grid-area: 1 / 2 / 3 }
+.guide ul { display: grid; gap: 6px; margin: 0 0 8px; padding-left: 1.1rem }
+.guide b { color: var(--foreground) }
+.logbook li::marker { color: var(--side); font-weight: 700 }
+
+@media (max-width: 700px) {
+  .notes { grid-template: none / minmax(0, 1fr); gap: 4px }
+  .guide { grid-area: auto }
+}
+
+/* "New crossing", which has Stet's own look except on a phone. */
+
+@media (max-width: 700px) {
   /* The whole dialog fits a short phone, and the tick box's row is tall enough for a finger. */
   dialog { padding-inline: 16px }
   dialog form { gap: 10px }
