@@ -1,3 +1,4 @@
+// The whole page, its masthead and its keys.
 import icons { Icon }
 import widgets/shortcuts { Command }
 import ./board { Board }

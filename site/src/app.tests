@@ -1,5 +1,6 @@
 // The first bridge begins with slabs A1 to A4, which are 3, 4, 5 and 1 thick.
 import test_tabs { BrowserTab, css, wait }
+import ./match_helpers { card, narrows_crossing }
 import ./page_helpers {
   Form, go_to, heading, logbook, open_game, open_page, pick, prompt, resume, set_out, walk,
 }
@@ -131,6 +132,26 @@ test "the last of a walk can be left to the page, and Undo takes it back over" {
   tab.click("Undo")
   wait(3s)
   expect heading(tab) == "Your move" and tab.texts(css(".score")) == ["5", "5"]
+}
+
+test "the short game in README.md plays as shown" {
+  set_time_limit(120s)
+  tab = open_game(narrows_crossing)
+  walk(tab, "Hauler", ["A1"])
+  walk(tab, "Porter", ["A2", "B2", "C2", "D1", "E2", "the east bank"])
+  expect logbook(tab).reversed() == [
+    "Your Hauler steps to A1.",
+    "The page's Hauler steps to E3. Your Scout and Porter must find other ways.",
+    "Your Porter steps to A2.",
+    "The page's Porter steps to E2.",
+    "Your Porter steps to B2. A2 thins to 3. The page's Hauler is stranded.",
+    "The page's Porter steps to D1. E2 thins to 3. Your Hauler is stranded.",
+    "Your Porter steps to C2. B2 thins to 2. Your Scout is stranded. The page's Scout and Porter are stranded.",
+    "Your Porter steps to D1. C2 melts away.",
+    "Your Porter steps to E2. D1 thins to 2.",
+    "Your Porter gets across, and delivers 2. E2 thins to 1.",
+  ]
+  expect card(tab) == ["You win, 2 to 0"]
 }
 
 test "random use never breaks the page" {
